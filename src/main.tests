@@ -12,5 +12,7 @@ test "a missing or mistaken Wholefile is refused" with scenarios {
     expect run_command("") == refusal("Wholefile: no such file or folder")
     write_file("Wholefile", "step a\nout b\n")
     expect run_command("") == refusal("Wholefile:1: the step has no run line")
+    write_file("Wholefile", "step a\nout b\nrun c\n")
+    expect run_command("b") == refusal("no step is named b")
   })
 }

@@ -1,0 +1,69 @@
+// Works out which steps a build needs, and in what order.
+import graph
+import ./wholefile { Step }
+
+pub data Plan {
+  steps: List<Step>,  // Each comes after the steps that make its inputs.
+  // The name of the step that makes each output, even one that's left out.
+  makers: Map<Text, Text>,
+}
+
+pub type Problem =
+  | repeated_name(Text)
+  | repeated_output(Text)
+  | nested_output(inner: Text, outer: Text)
+  | cycle(List<Text>)
+  | unknown_step(Text)
+
+pub fn Problem.message(self) -> Text {
+  match self {
+    :repeated_name(name) => "two steps are named {name}"
+    :repeated_output(path) => "output {path} is declared twice"
+    :nested_output(inner, outer) => "output {inner} is inside output {outer}"
+    :cycle(names) => "a step needs its own output: {names.join(" -> ")} -> {names[0]}"
+    :unknown_step(name) => "no step is named {name}"
+  }
+}
+
+fn find_makers(steps: [Step]) -> Map<Text, Text> {
+  var makers = Map<Text, Text>()
+  for step in steps {
+    for path in step.outputs {
+      if makers.has(path) { fail Problem.repeated_output(path) }
+      makers[path] = step.name
+    }
+  }
+
+  for path, _ in makers {
+    for at, byte in path.bytes {
+      if byte == '/' and makers.has(path[..at]) { fail Problem.nested_output(path, path[..at]) }
+    }
+  }
+
+  makers
+}
+
+// Plans the steps named by `goals` and all that they need. With no goals, it plans every step.
+pub fn make(steps: [Step], goals: [Text]) -> Plan {
+  var positions = Map<Text, Int>()
+  for position, step in steps {
+    if positions.has(step.name) { fail Problem.repeated_name(step.name) }
+    positions[step.name] = position
+  }
+
+  makers = find_makers(steps)
+  needs = graph.Graph.of(
+    steps,
+    (edges, step) => for path in step.inputs {
+      if makers.get(path) is some(maker) { edges.add(positions[maker]) }
+    },
+  )
+  order = needs.reverse_toposort() catch cycle {
+    fail Problem.cycle(cycle.nodes.map(node => steps[node].name))
+  }
+
+  is_needed =
+    needs.reached(goals.map(name => positions.get(name) else fail Problem.unknown_step(name)))
+  needed = order.filter(node => goals.is_empty() or is_needed[node])
+  Plan { steps: needed.map(node => steps[node]), makers }
+}
