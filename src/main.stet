@@ -1,35 +1,36 @@
-// whole
+// whole [STEP...]
 //
-// Lists the steps that the Wholefile in the current folder declares.
+// Exits with 0 if every step finished, 1 if one didn't, and 2 if the build couldn't be carried out.
 import cli
 import io
-import system
+import ./build
 import ./plan
+import ./report
 import ./wholefile
 
-// Lists the steps of the Wholefile in this folder.
+// Runs the steps of the Wholefile in this folder.
 data Options {
   steps: List<Text>,  // only these steps, and the ones that they need
 }
 
 Options is cli.Cli { steps as "STEP" }
 
-fn run(options: Options) {
+fn run(options: Options) -> u8 {
+  project = io.Folder.open_to_edit(".")
   planned = plan.make(wholefile.parse(io.read_text("Wholefile")), options.steps)
-  for step in planned.steps { Console.print(step.name) }
+  if build.run(project, planned) { 0 } else { 1 }
 }
-
-fn refuse(message: Str) -> u8 { io.report(2, "whole: {system.unquoted_line(message)}") }
 
 fn main() -> u8 {
   options = cli.read<Options>("whole") catch e { return cli.report(e) }
   run(options) catch e {
-    return match e {
-      io.Error(error) => refuse(error.unquoted())
-      plan.Problem(problem) => refuse(problem.message())
-      wholefile.Mistake(mistake) => refuse("Wholefile:{mistake.line_number}: {mistake.message}")
+    message = match e {
+      io.Error(error) => error.unquoted()
+      plan.Problem(problem) => problem.message()
+      wholefile.Mistake(mistake) => "Wholefile:{mistake.line_number}: {mistake.message}"
     }
-  }
 
-  0
+    report.problem("whole: {message}")
+    2
+  }
 }

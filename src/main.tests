@@ -1,7 +1,38 @@
 // These tests run the real main on a simulated machine.
-import server/scenarios { CommandResult, run_command, write_file }
+import server/scenarios { CommandResult, main_host, read_file, run_command, write_file }
+import ./fake_shell
 
-fn with_project(scene: fn()) { scenarios.run(main, autostart: false, scene) }
+fn with_project(scene: fn()) {
+  scenarios.run(
+    main,
+    autostart: false,
+    files: [("a", "one"), ("b", "two")],
+    other_programs: fake_shell.run,
+    scene,
+  )
+}
+
+// A step with two outputs, and a step that needs one of them.
+const pair_and_last = """
+  step last
+    in  out/size
+    out last
+    run join last
+  step pair
+    in  a b
+    out out/joined out/size
+    run join out/joined
+    run size out/size
+  """
+
+// A step named s that makes x from a.
+fn one_step(command: Str) -> Text { "step s\nin a\nout x\nrun {command}\n" }
+
+fn printed(lines: [Str]) -> CommandResult { CommandResult { stdout: lines.join("\n") + "\n" } }
+
+fn has_staged_files() -> Bool {
+  main_host().edit_disk(disk => disk.files.any((path, _) => path.contains(".whole/stage")))
+}
 
 fn refusal(message: Str) -> CommandResult {
   CommandResult { exit_code: 2, stderr: "whole: {message}\n" }
@@ -14,5 +45,69 @@ test "a missing or mistaken Wholefile is refused" with scenarios {
     expect run_command("") == refusal("Wholefile:1: the step has no run line")
     write_file("Wholefile", "step a\nout b\nrun c\n")
     expect run_command("b") == refusal("no step is named b")
+  })
+}
+
+test "steps run in order, and their outputs are installed" with scenarios {
+  with_project(() => {
+    write_file("Wholefile", pair_and_last)
+    expect run_command("") == printed([
+      "pair: running",
+      "pair: installed out/joined, out/size",
+      "last: running",
+      "last: installed last",
+    ])
+    expect read_file("out/joined") == "onetwo" and read_file("last") == "6"
+    expect not has_staged_files()
+  })
+}
+
+test "a step that fails leaves the old output" with scenarios {
+  (command, reason) = each(
+    ("join x; fail", "its command exited with 3"),
+    ("fail\nrun join x", "its command exited with 3"),
+    ("join other", "it didn't write the file $STAGE/x"),
+  )
+  with_project(() => {
+    write_file("Wholefile", one_step(command))
+    write_file("x", "old")
+    ran = run_command("")
+    expect ran.exit_code == 1 and ran.stderr == "s: failed, because {reason}\n"
+    expect read_file("x") == "old" and not has_staged_files()
+  })
+}
+
+test "no output is installed unless all were written" with scenarios {
+  with_project(() => {
+    write_file("Wholefile", one_step("join x") + "out y")
+    expect run_command("").stderr == "s: failed, because it didn't write the file $STAGE/y\n"
+    expect read_file("x") is none
+  })
+}
+
+test "a failure stops the steps that need it, and no others" with scenarios {
+  with_project(() => {
+    others = """
+      step t
+        in  x
+        out y
+        run join y
+      step u
+        in  y
+        out z
+        run join z
+      step apart
+        in  b
+        out w
+        run join w
+      """
+    write_file("Wholefile", one_step("fail") + others)
+    write_file("x", "old")
+    expect run_command("").stderr.lines() == [
+      "s: failed, because its command exited with 3",
+      "t: skipped, because step s didn't finish",
+      "u: skipped, because step t didn't finish",
+    ]
+    expect read_file("y") is none and read_file("w") == "two"
   })
 }

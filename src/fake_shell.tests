@@ -1,0 +1,41 @@
+// Stands in for bash on a simulated machine. A command is a list of these, with ; between them:
+//
+//     join OUTPUT    writes the inputs, one after another, to the staged output
+//     size OUTPUT    writes their total size there
+//     put PATH TEXT  writes to a file of the project, which a command shouldn't do
+//     sleep          waits for a second
+//     fail           exits with 3
+import io
+import system
+import tasks
+
+// Writes in two halves and syncs neither, so that a kill or a power loss can leave a part.
+fn write_slowly(path: Str, contents: [u8]) {
+  file = io.open_to_write(system.any_path(path), durable: false)
+  file.resize(0)
+  file.add(contents[..contents.size / 2])
+  file.add(contents[contents.size / 2..])
+}
+
+fn joined(inputs: [Text]) -> List<u8> { inputs.flat_map(path => io.read(system.any_path(path))) }
+
+fn interpret(line: Str, inputs: [Text]) -> u8 {
+  stage = Env.get("STAGE") else panic("every command gets STAGE")
+  for command in line.split(';') {
+    match command.words().list() {
+      ["join", output] => write_slowly("{stage}/{output}", joined(inputs))
+      ["size", output] => write_slowly("{stage}/{output}", "{joined(inputs).size}")
+      ["put", path, text] => write_slowly(path, text)
+      ["sleep"] => _ = tasks.sleep(1s)
+      ["fail"] => return 3
+      else => panic("unknown command")
+    }
+  }
+
+  0
+}
+
+pub fn run(_program: Str) -> u8 {
+  words: List<Text> = Env.args().map(word => "{word}")
+  interpret(words[4], words[6..]) catch _ { 1 }
+}

@@ -1,0 +1,37 @@
+// Runs one command of a step. This is the only module that starts programs.
+import exec
+
+pub data Failed { reason: Text }
+
+// Runs `line`, and fails unless it succeeded and nothing that it started is still running.
+// `stage` is the staging folder's absolute path.
+pub fn run(line: Str, stage: Str, first_output: Str, inputs: [Text]) {
+  options = exec.Start {
+    output: :inherit,
+    error: :inherit,
+    env: [
+      exec.Variable { name: "STAGE", value: stage },
+      exec.Variable { name: "OUT", value: "{stage}/{first_output}" },
+    ],
+    // A process that's left behind could go on writing to an output, so it's killed.
+    group: :tree(0s),
+  }
+
+  // Without pipefail, `generate | gzip` would succeed after `generate` was killed halfway.
+  var words: List<Text> = ["-euo", "pipefail", "-c", "--", line, "whole"]
+  words.extend(inputs)
+  ended = exec.run(exec.any_program("bash", words), options) catch e {
+    fail Failed {
+      reason: match e.reason {
+        :output_incomplete => "its command left a process running"
+        else => "its command couldn't be run: {e}"
+      },
+    }
+  }
+
+  match ended.status {
+    :exited(0) => {}
+    :killed(signal) => fail Failed { reason: "its command was killed by signal {signal}" }
+    else => fail Failed { reason: "its command exited with {ended.code()}" }
+  }
+}

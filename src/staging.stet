@@ -1,0 +1,33 @@
+// A step's staging folder, where its commands write, and from which its outputs are installed.
+import io
+import ./wholefile { Step, state_folder }
+
+const stages = "{state_folder}/stage"
+
+// The folder's name is the same in every run, since a tool may write it into an output.
+pub fn folder_of(step: Step) -> Text { "{stages}/{step.name}" }
+
+pub fn path_of(step: Step, output: Str) -> Text { "{folder_of(step)}/{output}" }
+
+// Makes an empty staging folder, with the subfolders that the step's outputs are in.
+pub fn prepare(project: io.Folder, step: Step) {
+  discard(project, step)
+  for output in step.outputs {
+    project.make_folders(path_of(step, output).cut_last('/').0, durable: false)
+  }
+}
+
+// Moves each output into place. Each move is atomic, but a kill can come between two of them.
+pub fn install(project: io.Folder, step: Step) {
+  // What's likely to fail, as on a full disk, is done before any old output is replaced.
+  project.sync_all(step.outputs.map(output => path_of(step, output)))
+  for output in step.outputs {
+    if output.cut_last('/') is (folder, some(_)) { project.make_folders(folder) }
+  }
+
+  for output in step.outputs { project.rename(path_of(step, output), output) }
+}
+
+pub fn discard(project: io.Folder, step: Step) {
+  project.remove_tree(folder_of(step), durable: false)
+}

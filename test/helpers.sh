@@ -1,0 +1,28 @@
+# Shared by the scripts here, each of which runs the built program, $PROGRAM, in an empty folder.
+
+die() {
+  echo "$*"
+  exit 1
+}
+
+# Runs a build, saves all that it prints in the file log, and checks its exit code.
+build() {
+  expected=$1
+  shift
+  code=0
+  "$PROGRAM" "$@" > log 2>&1 || code=$?
+  [ "$code" = "$expected" ] || die "expected exit code $expected, but got $code: $(cat log)"
+}
+
+says() {
+  grep -qxF -- "$1" log || die "expected the line '$1', but got: $(cat log)"
+}
+
+holds() {
+  [ "$(cat "$1")" = "$2" ] || die "expected '$2' in $1, but got: $(cat "$1")"
+}
+
+# Declares a step named s that makes x from a.
+one_step() {
+  printf 'step s\nin a\nout x\nrun %s\n' "$1" > Wholefile
+}
