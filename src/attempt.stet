@@ -1,19 +1,30 @@
-// One attempt at a step: run its commands, check what they made, and install it.
+// One attempt at a step: run its commands, check what they made, and install it with a receipt.
 import io
+import ./checksums
+import ./receipt { Checksum, Receipt }
+import ./receipt_files
 import ./shell
 import ./staging
 import ./wholefile { Step }
 
 pub data NotWritten { output: Text }
 
+fn read_staged(project: io.Folder, step: Step, output: Str) -> Checksum {
+  path = staging.path_of(step, output)
+  if project.stat(path)?.kind != :file { fail NotWritten { output } }
+  Checksum { path: output, sha256: checksums.of_file(project, path) }
+}
+
 // Runs the step, and installs its outputs. If a command fails, no output is touched.
-pub fn run(project: io.Folder, step: Step) {
+pub fn run(project: io.Folder, step: Step, inputs: [Checksum]) -> Receipt {
   staging.prepare(project, step)
   stage = "{io.real_path(".")}/{staging.folder_of(step)}"
   for line in step.commands { shell.run(line, stage, step.outputs[0], step.inputs) }
-  for output in step.outputs {
-    if project.stat(staging.path_of(step, output))?.kind != :file { fail NotWritten { output } }
-  }
+  outputs = step.outputs.map(output => read_staged(project, step, output))
 
+  // The old receipt stays until the end. A mix of old and new outputs doesn't match it.
+  earned = Receipt { commands: step.commands, inputs, outputs }
   staging.install(project, step)
+  receipt_files.save(project, step, earned)
+  earned
 }

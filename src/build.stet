@@ -1,16 +1,40 @@
 // Takes a plan's steps in turn, and says what becomes of each.
 import io
 import ./attempt
+import ./checksums
 import ./plan { Plan }
+import ./receipt { Receipt, Saved }
+import ./receipt_files
 import ./report
 import ./shell
 import ./staging
 import ./wholefile { Step }
 
-// Runs one step, and returns whether it finished.
+fn list_outputs(earned: Receipt, saved: Saved) -> Text {
+  before = Set.of(if saved is :found(earlier) { earlier.outputs[..] } else { [] })
+  names = earned.outputs.map(output => {
+    if before.has(output) { "{output.path} (same as before)" } else { output.path }
+  })
+
+  names.join(", ")
+}
+
+// Runs the step unless its receipt matches.
+fn bring_up_to_date(project: io.Folder, step: Step) {
+  inputs = step.inputs.map(checksums.of_input)
+  outputs = step.outputs.map(path => checksums.of_output(project, path))
+  saved = receipt_files.load(project, step)
+  causes = receipt.causes(saved, step.commands, inputs, outputs)
+  if causes.is_empty() { return report.progress("{step.name}: up to date") }
+
+  report.progress("{step.name}: running, because {causes.map(cause => cause.message()).join("; ")}")
+  earned = attempt.run(project, step, inputs)
+  report.progress("{step.name}: installed {list_outputs(earned, saved)}")
+}
+
+// Returns whether the step finished.
 fn try_step(project: io.Folder, step: Step) -> Bool {
-  report.progress("{step.name}: running")
-  attempt.run(project, step) catch e {
+  bring_up_to_date(project, step) catch e {
     reason = match e {
       io.Error(error) => error.unquoted()
       shell.Failed(failed) => failed.reason
@@ -21,7 +45,6 @@ fn try_step(project: io.Folder, step: Step) -> Bool {
     return false
   }
 
-  report.progress("{step.name}: installed {step.outputs.join(", ")}")
   true
 }
 

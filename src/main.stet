@@ -8,7 +8,7 @@ import ./plan
 import ./report
 import ./wholefile
 
-// Runs the steps of the Wholefile in this folder.
+// Runs the steps of the Wholefile in this folder that lack a matching receipt.
 data Options {
   steps: List<Text>,  // only these steps, and the ones that they need
 }

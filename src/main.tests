@@ -1,5 +1,7 @@
 // These tests run the real main on a simulated machine.
-import server/scenarios { CommandResult, main_host, read_file, run_command, write_file }
+import server/scenarios {
+  CommandResult, main_host, read_file, remove_file, run_command, write_file,
+}
 import ./fake_shell
 
 fn with_project(scene: fn()) {
@@ -52,9 +54,9 @@ test "steps run in order, and their outputs are installed" with scenarios {
   with_project(() => {
     write_file("Wholefile", pair_and_last)
     expect run_command("") == printed([
-      "pair: running",
+      "pair: running, because it has no receipt",
       "pair: installed out/joined, out/size",
-      "last: running",
+      "last: running, because it has no receipt",
       "last: installed last",
     ])
     expect read_file("out/joined") == "onetwo" and read_file("last") == "6"
@@ -109,5 +111,94 @@ test "a failure stops the steps that need it, and no others" with scenarios {
       "u: skipped, because step t didn't finish",
     ]
     expect read_file("y") is none and read_file("w") == "two"
+  })
+}
+
+fn with_finished_build(scene: fn()) {
+  with_project(() => {
+    write_file("Wholefile", pair_and_last)
+    expect run_command("").exit_code == 0
+    scene()
+  })
+}
+
+fn nothing_to_do() -> CommandResult { printed(["pair: up to date", "last: up to date"]) }
+
+test "a file that's written again with the same bytes causes nothing" with scenarios {
+  with_finished_build(() => {
+    expect run_command("") == nothing_to_do()
+    write_file("a", "one")
+    write_file("last", "6")
+    expect run_command("") == nothing_to_do()
+    expect run_command("pair") == printed(["pair: up to date"])
+  })
+}
+
+test "a changed input is followed as far as it makes a difference" with scenarios {
+  with_finished_build(() => {
+    write_file("a", "ONE")
+    expect run_command("") == printed([
+      "pair: running, because input a changed",
+      "pair: installed out/joined, out/size (same as before)",
+      "last: up to date",
+    ])
+    write_file("b", "three")
+    expect run_command("") == printed([
+      "pair: running, because input b changed",
+      "pair: installed out/joined, out/size",
+      "last: running, because input out/size changed",
+      "last: installed last",
+    ])
+    expect read_file("out/joined") == "ONEthree" and read_file("last") == "8"
+  })
+}
+
+test "an output that's cut short or missing is made again" with scenarios {
+  with_finished_build(() => {
+    write_file("out/joined", "one")
+    remove_file("out/size")
+    expect run_command("") == printed([
+      "pair: running, because output out/joined doesn't match its receipt; output out/size is missing",
+      "pair: installed out/joined (same as before), out/size (same as before)",
+      "last: up to date",
+    ])
+    expect read_file("out/joined") == "onetwo"
+  })
+}
+
+test "a changed command or a damaged receipt runs the step again" with scenarios {
+  with_finished_build(() => {
+    write_file("Wholefile", pair_and_last.replace("join last", "size last"))
+    write_file(".whole/receipts/pair", `{"commands":[`)
+    expect run_command("") == printed([
+      "pair: running, because its receipt is damaged",
+      "pair: installed out/joined, out/size",
+      "last: running, because its commands changed",
+      "last: installed last",
+    ])
+    expect run_command("") == nothing_to_do()
+  })
+}
+
+test "what a command writes outside its staging folder isn't trusted" with scenarios {
+  with_project(() => {
+    write_file("Wholefile", one_step("join x"))
+    expect run_command("").exit_code == 0
+    write_file("Wholefile", one_step("put x half"))
+    expect run_command("").exit_code == 1
+    write_file("Wholefile", one_step("join x"))
+    expect run_command("").stdout.contains("because output x doesn't match its receipt")
+  })
+}
+
+test "a step fails if an input is missing, or a folder is in an output's place" with scenarios {
+  with_project(() => {
+    write_file("Wholefile", one_step("join x") + "in c")
+    expect run_command("")
+      == CommandResult { exit_code: 1, stderr: "s: failed, because c: no such file or folder\n" }
+    write_file("c", "")
+    write_file("x/kept", "mine")
+    expect run_command("")
+      == CommandResult { exit_code: 1, stderr: "s: failed, because x: it's a folder\n" }
   })
 }

@@ -10,7 +10,7 @@ pub Receipt is Json { is_saved = true }
 // What was found where a step's receipt belongs.
 pub type Saved = absent | damaged | found(Receipt)
 
-// An output as it is now. It has no checksum if no regular file is there.
+// An output as it is now. It has no checksum if it's missing.
 pub data Output { path: Text, sha256: Text? }
 
 pub type Cause =
