@@ -2,6 +2,7 @@
 import io
 import ./attempt
 import ./checksums
+import ./inputs
 import ./plan { Plan }
 import ./receipt { Receipt, Saved }
 import ./receipt_files
@@ -21,14 +22,14 @@ fn list_outputs(earned: Receipt, saved: Saved) -> Text {
 
 // Runs the step unless its receipt matches.
 fn bring_up_to_date(project: io.Folder, step: Step) {
-  inputs = step.inputs.map(checksums.of_input)
+  readings = step.inputs.map(inputs.read)
   outputs = step.outputs.map(path => checksums.of_output(project, path))
   saved = receipt_files.load(project, step)
-  causes = receipt.causes(saved, step.commands, inputs, outputs)
+  causes = receipt.causes(saved, step.commands, readings.map(reading => reading.checksum), outputs)
   if causes.is_empty() { return report.progress("{step.name}: up to date") }
 
   report.progress("{step.name}: running, because {causes.map(cause => cause.message()).join("; ")}")
-  earned = attempt.run(project, step, inputs)
+  earned = attempt.run(project, step, readings)
   report.progress("{step.name}: installed {list_outputs(earned, saved)}")
 }
 
@@ -38,6 +39,7 @@ fn try_step(project: io.Folder, step: Step) -> Bool {
     reason = match e {
       io.Error(error) => error.unquoted()
       shell.Failed(failed) => failed.reason
+      inputs.Changed(changed) => "input {changed.path} changed while it ran, which voids the result"
       attempt.NotWritten(missing) => "it didn't write the file $STAGE/{missing.output}"
     }
 

@@ -1,4 +1,5 @@
 // These tests run the real main on a simulated machine.
+import sim
 import server/scenarios {
   CommandResult, main_host, read_file, remove_file, run_command, write_file,
 }
@@ -200,5 +201,36 @@ test "a step fails if an input is missing, or a folder is in an output's place" 
     write_file("x/kept", "mine")
     expect run_command("")
       == CommandResult { exit_code: 1, stderr: "s: failed, because x: it's a folder\n" }
+  })
+}
+
+const voided = "s: failed, because input a changed while it ran, which voids the result\n"
+
+test "an input that changes during a step voids the result, even if it's put back" with scenarios {
+  command = each("join x; put a new", "put a new; join x", "put a new; join x; put a one")
+  with_project(() => {
+    write_file("Wholefile", one_step(command))
+    write_file("x", "old")
+    ran = run_command("")
+    expect ran.exit_code == 1 and ran.stderr == voided
+    expect read_file("x") == "old" and read_file(".whole/receipts/s") is none
+  })
+}
+
+test "whenever an input is edited, the next build's output is right" with scenarios {
+  operation = each(1..=120)
+  is_put_back = each(false, true)
+  with_project(() => {
+    write_file("Wholefile", one_step("join x"))
+    (_, edited) = sim.pause_at_file_operation(
+      operation,
+      1m,
+      () => run_command(""),
+      _ => { write_file("a", "new") },
+    )
+    if operation == 120 { expect edited is none }  // So no operation was left out.
+    if is_put_back { write_file("a", "one") }
+    expect run_command("").exit_code == 0
+    expect read_file("x") == read_file("a")
   })
 }

@@ -1,0 +1,71 @@
+// Reads a step's inputs, and tells whether they changed while it ran.
+import file_details
+import io
+import system { FileTime }
+import tasks
+import unix
+import ./checksums
+import ./receipt { Checksum }
+
+// Any write, rename or replacement gives a file a new stamp. Its time is the inode's change time,
+// which `touch` and `cp -p` can't put back.
+pub data Stamp { device: Int, inode: Int, changed: FileTime }
+
+// The checksum alone would miss an edit that was undone after the command had read it. So a reading
+// also has the stamps of the file and of the links in its path.
+pub data Reading { checksum: Checksum, stamps: List<Stamp> }
+
+pub data Changed { path: Text }
+
+fn stamp_of(found: unix.Metadata) -> Stamp {
+  Stamp { device: found.device, inode: found.inode, changed: found.changed }
+}
+
+fn link_stamps(path: Str) -> List<Stamp> {
+  var stamps = List<Stamp>()
+  for end in 1..=path.size {
+    if end < path.size and path[end] != '/' { continue }
+    found = file_details.metadata(system.any_path(path[..end]), follow: false) else break
+    if found.kind is :link { stamps.push(stamp_of(found)) }
+  }
+
+  stamps
+}
+
+// An input may be anywhere, as a compiler or a system header is, and may be behind a link.
+pub fn read(path: Str) -> Reading {
+  {
+    // The stamps come first, so that a later reading shows a write that's made during this one.
+    var stamps = link_stamps(path)
+    file = file_details.open_regular_file(system.any_path(path))
+    stamps.push(stamp_of(file_details.metadata_of(file)))
+    Reading { checksum: Checksum { path, sha256: checksums.of_open_file(file) }, stamps }
+  } catch e {
+    fail io.Error { ..e, path }  // Spelled as in the Wholefile.
+  }
+}
+
+// How long it is until a write is sure to get a later time than `changed`. Linux's clock for files
+// ticks at least every 10 ms, but some file systems keep only whole or even seconds.
+fn time_to_next_tick(changed: FileTime, now: Moment) -> Duration {
+  tick = if changed.subsecond_nanos == 0 { 2s + 20ms } else { 20ms }
+  age = now - changed.moment()
+  if age < 0s { tick } else if age < tick { tick - age } else { 0s }
+}
+
+// Waits until no edit could leave one of these stamps as it is.
+pub fn settle(readings: [Reading]) {
+  now = Clock.now()
+  waits = readings.flat_map(reading => {
+    reading.stamps.map(stamp => time_to_next_tick(stamp.changed, now))
+  })
+
+  if waits.max() is some(longest) and longest > 0s { _ = tasks.sleep(longest) }
+}
+
+// Reads an input again, and fails unless it's just as it was.
+pub fn confirm(before: Reading) {
+  path = before.checksum.path
+  now = read(path) catch io.Error { reason: :missing, .. } { fail Changed { path } }
+  if now != before { fail Changed { path } }
+}
