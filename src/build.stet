@@ -4,12 +4,40 @@ import ./attempt
 import ./checksums
 import ./inputs
 import ./plan { Plan }
-import ./receipt { Receipt, Saved }
+import ./receipt { Checksum, Receipt, Saved }
 import ./receipt_files
 import ./report
 import ./shell
 import ./staging
 import ./wholefile { Step }
+
+type Build {
+  project: read io.Folder,
+  plan: read Plan,
+  finished: Map<Text, Text> = Map(),  // The checksum of each output whose step has finished.
+}
+
+// Why an input that another step makes can't be used.
+type Untrusted = changed_since(path: Text, maker: Text) | alias(path: Text, output: Text)
+
+// Returns the name of a step that this one needs, and that didn't finish.
+fn Build.unfinished_maker(self, step: Step) -> Text? {
+  for path in step.inputs {
+    if @plan.makers.get(path) is some(maker) and not @finished.has(path) { return maker }
+  }
+
+  none
+}
+
+// Fails if the input is some step's output, unless it has the bytes that its step finished with.
+fn Build.check_origin(self, input: Checksum) {
+  if @plan.makers.get(input.path) is some(maker) {
+    if @finished.get(input.path) != input.sha256 { fail Untrusted.changed_since(input.path, maker) }
+  } else if inputs.place_in_project(input.path) is some(place) and @plan.makers.has(place) {
+    // The plan goes by names, so it may not have put that output's step first.
+    fail Untrusted.alias(input.path, place)
+  }
+}
 
 fn list_outputs(earned: Receipt, saved: Saved) -> Text {
   before = Set.of(if saved is :found(earlier) { earlier.outputs[..] } else { [] })
@@ -20,51 +48,60 @@ fn list_outputs(earned: Receipt, saved: Saved) -> Text {
   names.join(", ")
 }
 
-// Runs the step unless its receipt matches.
-fn bring_up_to_date(project: io.Folder, step: Step) {
+// Runs the step unless its receipt matches, and returns the receipt that now stands.
+fn Build.bring_up_to_date(self, step: Step) -> Receipt {
   readings = step.inputs.map(inputs.read)
-  outputs = step.outputs.map(path => checksums.of_output(project, path))
-  saved = receipt_files.load(project, step)
-  causes = receipt.causes(saved, step.commands, readings.map(reading => reading.checksum), outputs)
-  if causes.is_empty() { return report.progress("{step.name}: up to date") }
+  sums = readings.map(reading => reading.checksum)
+  for input in sums { @check_origin(input) }
+
+  outputs = step.outputs.map(path => checksums.of_output(@project, path))
+  saved = receipt_files.load(@project, step)
+  causes = receipt.causes(saved, step.commands, sums, outputs)
+  if causes.is_empty() and saved is :found(matching) {
+    report.progress("{step.name}: up to date")
+    return matching
+  }
 
   report.progress("{step.name}: running, because {causes.map(cause => cause.message()).join("; ")}")
-  earned = attempt.run(project, step, readings)
+  earned = attempt.run(@project, step, readings)
   report.progress("{step.name}: installed {list_outputs(earned, saved)}")
+  earned
 }
 
 // Returns whether the step finished.
-fn try_step(project: io.Folder, step: Step) -> Bool {
-  bring_up_to_date(project, step) catch e {
+fn Build.try_step(edit self, step: Step) -> Bool {
+  if @unfinished_maker(step) is some(maker) {
+    report.problem("{step.name}: skipped, because step {maker} didn't finish")
+    return false
+  }
+
+  standing = @bring_up_to_date(step) catch e {
     reason = match e {
       io.Error(error) => error.unquoted()
       shell.Failed(failed) => failed.reason
       inputs.Changed(changed) => "input {changed.path} changed while it ran, which voids the result"
       attempt.NotWritten(missing) => "it didn't write the file $STAGE/{missing.output}"
+      Untrusted(:changed_since(path, maker)) => "input {path} changed after step {maker} finished"
+      Untrusted(:alias(path, output)) =>
+        "input {path} is really the output {output}, and has to be named that way"
     }
 
     report.problem("{step.name}: failed, because {reason}")
     return false
   }
 
+  for output in standing.outputs { @finished[output.path] = output.sha256 }
   true
 }
 
 // Returns whether every step finished. After a failure, it goes on with the steps that don't need
 // the one that failed.
 pub fn run(project: io.Folder, plan: Plan) -> Bool {
-  var unfinished = Set<Text>()
+  var build = Build { project, plan }, all_finished = true
   for step in plan.steps {
-    needed = step.inputs.filter_map(path => plan.makers.get(path))
-    if needed.first_where(name => unfinished.has(name)) is some(name) {
-      report.problem("{step.name}: skipped, because step {name} didn't finish")
-      unfinished.add(step.name)
-      continue
-    }
-
-    if not try_step(project, step) { unfinished.add(step.name) }
+    if not build.try_step(step) { all_finished = false }
     staging.discard(project, step)
   }
 
-  unfinished.is_empty()
+  all_finished
 }

@@ -69,3 +69,10 @@ pub fn confirm(before: Reading) {
   now = read(path) catch io.Error { reason: :missing, .. } { fail Changed { path } }
   if now != before { fail Changed { path } }
 }
+
+// Returns where an input really is, relative to the project, or none if that's outside it.
+pub fn place_in_project(path: Str) -> Text? {
+  project = io.real_path(".")
+  real = io.real_path(system.any_path(path))
+  copy real.strip_prefix("{project.trim_suffix("/")}/")
+}

@@ -1,4 +1,5 @@
 // These tests run the real main on a simulated machine.
+import file_details
 import sim
 import server/scenarios {
   CommandResult, main_host, read_file, remove_file, run_command, write_file,
@@ -232,5 +233,35 @@ test "whenever an input is edited, the next build's output is right" with scenar
     if is_put_back { write_file("a", "one") }
     expect run_command("").exit_code == 0
     expect read_file("x") == read_file("a")
+  })
+}
+
+test "no step runs on an output that was damaged earlier in the same build" with scenarios {
+  with_project(() => {
+    others = """
+      step vandal
+        out v
+        run put x o; join v
+      step user
+        in  x
+        out y
+        run join y
+      """
+    write_file("Wholefile", one_step("join x") + others)
+    expect run_command("").stderr == "user: failed, because input x changed after step s finished\n"
+    expect read_file("y") is none
+    expect run_command("").exit_code == 0 and read_file("y") == "one"
+  })
+}
+
+test "no step runs on an output under another name" with scenarios {
+  name = each("./x", "/here/x", "../here/x", "link")
+  with_project(() => {
+    write_file("Wholefile", one_step("fail") + "step user\nin {name}\nout y\nrun join y")
+    write_file("x", "half")
+    main_host().run_function(() => file_details.make_symlink("x", "link"))
+    expect run_command("user").stderr
+      == "user: failed, because input {name} is really the output x, and has to be named that way\n"
+    expect read_file("y") is none
   })
 }
