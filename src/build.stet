@@ -97,6 +97,11 @@ fn Build.try_step(edit self, step: Step) -> Bool {
 // Returns whether every step finished. After a failure, it goes on with the steps that don't need
 // the one that failed.
 pub fn run(project: io.Folder, plan: Plan) -> Bool {
+  receipt_files.make_durable(project)
+  for name in staging.discard_leftovers(project) {
+    report.progress("{name}: discarded what an interrupted build had staged")
+  }
+
   var build = Build { project, plan }, all_finished = true
   for step in plan.steps {
     if not build.try_step(step) { all_finished = false }

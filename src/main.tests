@@ -2,7 +2,7 @@
 import file_details
 import sim
 import server/scenarios {
-  CommandResult, main_host, read_file, remove_file, run_command, write_file,
+  CommandResult, main_host, power_loss, read_file, remove_file, run_command, write_file,
 }
 import ./fake_shell
 
@@ -263,5 +263,47 @@ test "no step runs on an output under another name" with scenarios {
     expect run_command("user").stderr
       == "user: failed, because input {name} is really the output x, and has to be named that way\n"
     expect read_file("y") is none
+  })
+}
+
+test "what an interrupted build staged is never installed" with scenarios {
+  with_project(() => {
+    write_file("Wholefile", one_step("join other"))
+    write_file(".whole/stage/s/x", "half")
+    write_file(".whole/stage/gone/y", "half")
+    ran = run_command("")
+    expect ran.stdout.lines() == [
+      "gone: discarded what an interrupted build had staged",
+      "s: discarded what an interrupted build had staged",
+      "s: running, because it has no receipt",
+    ]
+    expect ran.exit_code == 1 and read_file("x") is none and not has_staged_files()
+  })
+}
+
+fn all_outputs() -> List<Text?> { ["out/joined", "out/size", "last"].map(read_file) }
+
+test "after any crash or fault, each output is whole, and the next build is right" with scenarios {
+  is_first_build = each(false, true)
+  is_put_back = each(false, true)
+  with_project(() => {
+    write_file("Wholefile", pair_and_last)
+    if not is_first_build { expect run_command("").exit_code == 0 }
+    before = all_outputs()
+    write_file("a", "longer")
+    after: List<Text?> = ["longertwo", "9", "9"]
+
+    ran = simulate(() => run_command(""))
+    for at, output in all_outputs() { expect output == before[at] or output == after[at] }
+    if ran.exit_code == 0 {
+      power_loss()
+      expect all_outputs() == after and run_command("").stdout.ends_with(nothing_to_do().stdout)
+    }
+
+    // With the input put back, the old receipt is right about everything but a new output.
+    if is_put_back { write_file("a", "one") }
+    expected: List<Text?> = if is_put_back { ["onetwo", "6", "6"] } else { after }
+    expect run_command("").exit_code == 0 and all_outputs() == expected
+    expect run_command("") == nothing_to_do() and not has_staged_files()
   })
 }

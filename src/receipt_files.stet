@@ -16,3 +16,7 @@ pub fn save(project: io.Folder, step: Step, earned: Receipt) {
   project.make_folders(folder)
   project.save(path_of(step), receipt.encode(earned))
 }
+
+// A build that was killed, or whose sync failed, may have left a receipt that a power cut would
+// undo.
+pub fn make_durable(project: io.Folder) { project.sync(folder) }

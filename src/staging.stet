@@ -31,3 +31,10 @@ pub fn install(project: io.Folder, step: Step) {
 pub fn discard(project: io.Folder, step: Step) {
   project.remove_tree(folder_of(step), durable: false)
 }
+
+// Removes the staging folders that a killed build left, and returns the names of their steps.
+pub fn discard_leftovers(project: io.Folder) -> List<Text> {
+  names = project.list_names(stages) catch io.Error { reason: :missing, .. } { return [] }
+  for name in names { project.remove_tree("{stages}/{name}", durable: false) }
+  names
+}

@@ -26,3 +26,18 @@ holds() {
 one_step() {
   printf 'step s\nin a\nout x\nrun %s\n' "$1" > Wholefile
 }
+
+# Waits up to 30 s for a command to succeed.
+eventually() {
+  tries=0
+  until "$@"; do
+    tries=$((tries + 1))
+    [ "$tries" -lt 600 ] || die "gave up waiting for: $*"
+    sleep 0.05
+  done
+}
+
+# A process that has ended but hasn't been reaped has no executable.
+has_ended() {
+  [ ! -e "/proc/$1/exe" ]
+}

@@ -1,0 +1,38 @@
+#!/bin/sh
+# Kills the real program while a command has written half of an output.
+set -e
+. "$(dirname "$0")/helpers.sh"
+
+# While the file `stall` exists, the command stops halfway, and puts a helper's pid in `stalled`.
+one_step 'head -c 3 a > "$OUT"; if [ -e stall ]; then setsid sleep 60 & echo $! > stalled; wait; fi
+run tail -c +4 a >> "$OUT"'
+
+start_stalled() {
+  rm -f stalled
+  touch stall
+  "$PROGRAM" > stalled.log 2>&1 &
+  runner=$!
+  eventually test -s stalled
+  rm stall
+}
+
+echo old text > a
+build 0
+
+echo new text > a
+start_stalled
+kill -KILL "$runner"
+wait "$runner" || true
+eventually has_ended "$(cat stalled)"
+holds .whole/stage/s/x new
+holds x 'old text'
+build 0
+says "s: discarded what an interrupted build had staged"
+says "s: running, because input a changed"
+holds x 'new text'
+
+# A file that's cut short has a fresh time, and still doesn't look up to date.
+truncate -s 3 x
+build 0
+says "s: running, because output x doesn't match its receipt"
+holds x 'new text'
