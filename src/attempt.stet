@@ -18,11 +18,11 @@ fn read_staged(project: io.Folder, step: Step, output: Str) -> Checksum {
 
 // Runs the step, and installs its outputs. If a command fails, or an input is no longer as it was
 // in `readings`, no output is touched.
-pub fn run(project: io.Folder, step: Step, readings: [Reading]) -> Receipt {
+pub fn run(project: io.Folder, lock: io.Lock, step: Step, readings: [Reading]) -> Receipt {
   staging.prepare(project, step)
   stage = "{io.real_path(".")}/{staging.folder_of(step)}"
   inputs.settle(readings)
-  for line in step.commands { shell.run(line, stage, step.outputs[0], step.inputs) }
+  for line in step.commands { shell.run(line, stage, step.outputs[0], step.inputs, lock) }
   outputs = step.outputs.map(output => read_staged(project, step, output))
   for reading in readings { inputs.confirm(reading) }
 

@@ -13,6 +13,7 @@ import ./wholefile { Step }
 
 type Build {
   project: read io.Folder,
+  lock: read io.Lock,
   plan: read Plan,
   finished: Map<Text, Text> = Map(),  // The checksum of each output whose step has finished.
 }
@@ -63,7 +64,7 @@ fn Build.bring_up_to_date(self, step: Step) -> Receipt {
   }
 
   report.progress("{step.name}: running, because {causes.map(cause => cause.message()).join("; ")}")
-  earned = attempt.run(@project, step, readings)
+  earned = attempt.run(@project, @lock, step, readings)
   report.progress("{step.name}: installed {list_outputs(earned, saved)}")
   earned
 }
@@ -96,13 +97,13 @@ fn Build.try_step(edit self, step: Step) -> Bool {
 
 // Returns whether every step finished. After a failure, it goes on with the steps that don't need
 // the one that failed.
-pub fn run(project: io.Folder, plan: Plan) -> Bool {
+pub fn run(project: io.Folder, lock: io.Lock, plan: Plan) -> Bool {
   receipt_files.make_durable(project)
   for name in staging.discard_leftovers(project) {
     report.progress("{name}: discarded what an interrupted build had staged")
   }
 
-  var build = Build { project, plan }, all_finished = true
+  var build = Build { project, lock, plan }, all_finished = true
   for step in plan.steps {
     if not build.try_step(step) { all_finished = false }
     staging.discard(project, step)

@@ -15,10 +15,19 @@ data Options {
 
 Options is cli.Cli { steps as "STEP" }
 
+// Builds in one project take turns, since they share its staging folders.
+fn take_turn(project: io.Folder) -> io.Lock {
+  project.lock(wait: 0s) catch io.Error { reason: :busy, .. } {
+    report.problem("whole: waiting for another build in this folder")
+    project.lock()
+  }
+}
+
 fn run(options: Options) -> u8 {
   project = io.Folder.open_to_edit(".")
+  lock = take_turn(project)
   planned = plan.make(wholefile.parse(io.read_text("Wholefile")), options.steps)
-  if build.run(project, planned) { 0 } else { 1 }
+  if build.run(project, lock, planned) { 0 } else { 1 }
 }
 
 fn main() -> u8 {

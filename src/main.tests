@@ -1,6 +1,7 @@
 // These tests run the real main on a simulated machine.
 import file_details
 import sim
+import tasks
 import server/scenarios {
   CommandResult, main_host, power_loss, read_file, remove_file, run_command, write_file,
 }
@@ -284,6 +285,7 @@ test "what an interrupted build staged is never installed" with scenarios {
 fn all_outputs() -> List<Text?> { ["out/joined", "out/size", "last"].map(read_file) }
 
 test "after any crash or fault, each output is whole, and the next build is right" with scenarios {
+  set_time_limit(120s)
   is_first_build = each(false, true)
   is_put_back = each(false, true)
   with_project(() => {
@@ -305,5 +307,15 @@ test "after any crash or fault, each output is whole, and the next build is righ
     expected: List<Text?> = if is_put_back { ["onetwo", "6", "6"] } else { after }
     expect run_command("").exit_code == 0 and all_outputs() == expected
     expect run_command("") == nothing_to_do() and not has_staged_files()
+  })
+}
+
+test "of three builds at once, one does the work" with scenarios {
+  with_project(() => {
+    write_file("Wholefile", pair_and_last)
+    runs = simulate(only: [], () => tasks.map_index(3, _ => run_command("")))
+    expect runs.all(ran => ran.exit_code == 0)
+    expect runs.count(ran => ran.stdout == nothing_to_do().stdout) == 2
+    expect all_outputs() == ["onetwo", "6", "6"]
   })
 }

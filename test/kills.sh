@@ -36,3 +36,20 @@ truncate -s 3 x
 build 0
 says "s: running, because output x doesn't match its receipt"
 holds x 'new text'
+
+# If the process that tracks the command is killed too, the command lives on. The next build waits
+# for it, and doesn't use what it wrote.
+echo one more > a
+start_stalled
+tracker=$(cat /proc/"$runner"/task/*/children)
+kill -STOP "$runner"
+kill -KILL $tracker "$runner"
+wait "$runner" || true
+"$PROGRAM" > log 2>&1 &
+next=$!
+eventually grep -q 'waiting for another build' log
+sleep 0.2
+holds x 'new text'
+kill "$(cat stalled)"
+wait "$next"
+holds x 'one more'
