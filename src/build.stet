@@ -1,5 +1,6 @@
 // Takes a plan's steps in turn, and says what becomes of each.
 import io
+import tasks
 import ./attempt
 import ./checksums
 import ./inputs
@@ -105,6 +106,7 @@ pub fn run(project: io.Folder, lock: io.Lock, plan: Plan) -> Bool {
 
   var build = Build { project, lock, plan }, all_finished = true
   for step in plan.steps {
+    if tasks.is_canceled() { return false }
     if not build.try_step(step) { all_finished = false }
     staging.discard(project, step)
   }

@@ -2,11 +2,16 @@
 import codec
 import io
 import sha256
+import tasks
 import ./receipt { Output }
 
 pub fn of_open_file(file: io.File) -> Text {
   var hash = sha256.Sha256.new()
-  file.read_with(chunk => hash.add(chunk))
+  file.read_with(chunk => {
+    if not tasks.yield_now() { fail file.error(:canceled) }
+    hash.add(chunk)
+  })
+
   codec.hex(hash.digest())
 }
 

@@ -3,6 +3,7 @@
 // Exits with 0 if every step finished, 1 if one didn't, and 2 if the build couldn't be carried out.
 import cli
 import io
+import sockets
 import ./build
 import ./plan
 import ./report
@@ -30,8 +31,7 @@ fn run(options: Options) -> u8 {
   if build.run(project, lock, planned) { 0 } else { 1 }
 }
 
-fn main() -> u8 {
-  options = cli.read<Options>("whole") catch e { return cli.report(e) }
+fn run_and_report(options: Options) -> u8 {
   run(options) catch e {
     message = match e {
       io.Error(error) => error.unquoted()
@@ -42,4 +42,14 @@ fn main() -> u8 {
     report.problem("whole: {message}")
     2
   }
+}
+
+fn main() -> u8 {
+  options = cli.read<Options>("whole") catch e { return cli.report(e) }
+
+  // Nothing depends on this cleanup. It gives the running command a moment to remove its own files.
+  (exit_code, received) =
+    sockets.until_signal([:int, :term, :hup], 5s, () => run_and_report(options))
+  if received is some(signal) { Signals.exit_with_signal(signal) }
+  exit_code
 }

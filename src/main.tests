@@ -3,7 +3,8 @@ import file_details
 import sim
 import tasks
 import server/scenarios {
-  CommandResult, main_host, power_loss, read_file, remove_file, run_command, write_file,
+  CommandResult, main_host, power_loss, read_file, remove_file, run_command, start_command, wait,
+  write_file,
 }
 import ./fake_shell
 
@@ -317,5 +318,19 @@ test "of three builds at once, one does the work" with scenarios {
     expect runs.all(ran => ran.exit_code == 0)
     expect runs.count(ran => ran.stdout == nothing_to_do().stdout) == 2
     expect all_outputs() == ["onetwo", "6", "6"]
+  })
+}
+
+test "Ctrl-C stops the build, and leaves the old output" with scenarios {
+  with_project(() => {
+    write_file("Wholefile", one_step("join x; sleep") + "step t\nout y\nrun join y")
+    write_file("x", "old")
+    process = start_command("")
+    expect scenarios.becomes_true(10s, has_staged_files)
+    wait(100ms)
+    process.signal(:int)
+    expect process.wait_for_exit(1m) == 130
+    expect process.stderr() == "s: failed, because the build was interrupted\n"
+    expect read_file("x") == "old" and read_file("y") is none and not has_staged_files()
   })
 }

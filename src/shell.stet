@@ -31,10 +31,12 @@ pub fn run(line: Str, stage: Str, first_output: Str, inputs: [Text], lock: io.Lo
   // Without pipefail, `generate | gzip` would succeed after `generate` was killed halfway.
   var words: List<Text> = ["-euo", "pipefail", "-c", "--", line, "whole"]
   words.extend(inputs)
-  ended = exec.run(exec.any_program("bash", words), options) catch e {
+  stop = exec.StopOptions { grace: 2s }
+  ended = exec.run(exec.any_program("bash", words), options, stop: stop) catch e {
     fail Failed {
       reason: match e.reason {
         :output_incomplete => "its command left a process running"
+        :canceled => "the build was interrupted"
         else => "its command couldn't be run: {e}"
       },
     }

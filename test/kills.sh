@@ -53,3 +53,15 @@ holds x 'new text'
 kill "$(cat stalled)"
 wait "$next"
 holds x 'one more'
+
+# A command that's told to stop may exit with 0, and its half of an output still isn't installed.
+one_step 'trap "touch cleaned; exit 0" TERM; echo half > "$OUT"; sleep 60 & echo $! > stalled; wait'
+start_stalled
+kill -TERM "$runner"
+code=0
+wait "$runner" || code=$?
+[ "$code" = 143 ] || die "expected to end by SIGTERM, but got $code"
+has_ended "$(cat stalled)"
+test -e cleaned
+test ! -e .whole/stage/s
+holds x 'one more'
