@@ -3,7 +3,7 @@ import io
 import tasks
 import ./attempt
 import ./checksums
-import ./inputs
+import ./inputs { Reading }
 import ./plan { Plan }
 import ./receipt { Checksum, Receipt, Saved }
 import ./receipt_files
@@ -16,7 +16,8 @@ type Build {
   project: read io.Folder,
   lock: read io.Lock,
   plan: read Plan,
-  finished: Map<Text, Text> = Map(),  // The checksum of each output whose step has finished.
+  finished: Map<Text, Text> = Map(),     // The checksum of each output whose step has finished.
+  readings: Map<Text, Reading> = Map(),  // Each input's latest, since many steps may share one.
 }
 
 // Why an input that another step makes can't be used.
@@ -51,8 +52,9 @@ fn list_outputs(earned: Receipt, saved: Saved) -> Text {
 }
 
 // Runs the step unless its receipt matches, and returns the receipt that now stands.
-fn Build.bring_up_to_date(self, step: Step) -> Receipt {
-  readings = step.inputs.map(inputs.read)
+fn Build.bring_up_to_date(edit self, step: Step) -> Receipt {
+  readings = step.inputs.map(path => inputs.read(path, @readings.get(path)))
+  for reading in readings { @readings[reading.checksum.path] = reading }
   sums = readings.map(reading => reading.checksum)
   for input in sums { @check_origin(input) }
 

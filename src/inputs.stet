@@ -32,13 +32,15 @@ fn link_stamps(path: Str) -> List<Stamp> {
   stamps
 }
 
-// An input may be anywhere, as a compiler or a system header is, and may be behind a link.
-pub fn read(path: Str) -> Reading {
+// An input may be anywhere, as a compiler or a system header is, and may be behind a link. If its
+// stamps are those of an `earlier` reading, its bytes aren't read again.
+pub fn read(path: Str, earlier: read Reading?) -> Reading {
   {
     // The stamps come first, so that a later reading shows a write that's made during this one.
     var stamps = link_stamps(path)
     file = file_details.open_regular_file(system.any_path(path))
     stamps.push(stamp_of(file_details.metadata_of(file)))
+    if earlier is some(reading) and reading.stamps == stamps { return reading }
     Reading { checksum: Checksum { path, sha256: checksums.of_open_file(file) }, stamps }
   } catch e {
     fail io.Error { ..e, path }  // Spelled as in the Wholefile.
@@ -63,10 +65,10 @@ pub fn settle(readings: [Reading]) {
   if waits.max() is some(longest) and longest > 0s { _ = tasks.sleep(longest) }
 }
 
-// Reads an input again, and fails unless it's just as it was.
+// Reads all of an input again, and fails unless it's just as it was.
 pub fn confirm(before: Reading) {
   path = before.checksum.path
-  now = read(path) catch io.Error { reason: :missing, .. } { fail Changed { path } }
+  now = read(path, earlier: none) catch io.Error { reason: :missing, .. } { fail Changed { path } }
   if now != before { fail Changed { path } }
 }
 

@@ -334,3 +334,14 @@ test "Ctrl-C stops the build, and leaves the old output" with scenarios {
     expect read_file("x") == "old" and read_file("y") is none and not has_staged_files()
   })
 }
+
+test "a shared input is read again if it's edited between two steps" with scenarios {
+  with_project(() => {
+    others = "step editor\nout e\nrun put a new; join e\nstep t\nin a\nout y\nrun join y"
+    write_file("Wholefile", one_step("join x") + others)
+    expect run_command("").exit_code == 0
+    expect read_file("x") == "one" and read_file("y") == "new"
+    expect run_command("s t")
+      == printed(["s: running, because input a changed", "s: installed x", "t: up to date"])
+  })
+}

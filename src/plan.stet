@@ -62,6 +62,7 @@ pub fn make(steps: [Step], goals: [Text]) -> Plan {
     fail Problem.cycle(cycle.nodes.map(node => steps[node].name))
   }
 
+  // allow(slow-guard): the goals are checked just once.
   is_needed =
     needs.reached(goals.map(name => positions.get(name) else fail Problem.unknown_step(name)))
   needed = order.filter(node => goals.is_empty() or is_needed[node])
