@@ -345,3 +345,52 @@ test "a shared input is read again if it's edited between two steps" with scenar
       == printed(["s: running, because input a changed", "s: installed x", "t: up to date"])
   })
 }
+
+// The files of `pair_and_last`.
+table File | path: Str {
+  a        | "a"
+  b        | "b"
+  joined   | "out/joined"
+  size     | "out/size"
+  last     | "last"
+}
+
+// A few contents, so that a file often gets back what it had, or what a step would have made.
+table Contents | text: Str {
+  empty        | ""
+  one          | "one"
+  two          | "two"
+  six          | "6"
+  both         | "onetwo"
+}
+
+type Event = write(File, Contents) | remove_output(Bool) | build
+
+fn contents_of(paths: [Str]) -> List<Text?> { paths.map(read_file) }
+
+test "a step runs just when its files differ from its last run's" (events: [Event; 10])
+    with scenarios {
+  with_finished_build(() => {
+    var pair_saw = contents_of(["a", "b", "out/joined", "out/size"])
+    var last_saw = contents_of(["out/size", "last"])
+    for event in events {
+      match event {
+        :write(file, contents) => write_file(file.path, contents.text)
+        :remove_output(is_last) => remove_file(if is_last { "last" } else { "out/size" })
+        :build => {
+          joined = contents_of(["a", "b"]).map(text => text else panic("inputs stay")).join("")
+          size = "{joined.size}"
+          pair_runs = pair_saw != contents_of(["a", "b", "out/joined", "out/size"])
+          last_runs = last_saw != [size, read_file("last")]
+
+          ran = run_command("")
+          expect ran.exit_code == 0 and all_outputs() == [joined, size, size]
+          expect ran.stdout.contains("pair: running") == pair_runs
+          expect ran.stdout.contains("last: running") == last_runs
+          pair_saw = contents_of(["a", "b", "out/joined", "out/size"])
+          last_saw = contents_of(["out/size", "last"])
+        }
+      }
+    }
+  })
+}
