@@ -36,6 +36,41 @@ pub fn Cause.message(self) -> Text {
   }
 }
 
+spec fn all_match(recorded: [Checksum], outputs: [Output]) -> Bool {
+  recorded.size == outputs.size and every at in 0..outputs.size {
+    outputs[at].path == recorded[at].path and outputs[at].sha256 == recorded[at].sha256
+  }
+}
+
+// Whether a cause's message is true of this receipt and these files.
+spec fn is_true(
+  cause: Cause,
+  receipt: Receipt,
+  commands: [Text],
+  inputs: [Checksum],
+  outputs: [Output],
+) -> Bool {
+  match cause {
+    :no_receipt | :damaged_receipt => false
+    :commands_changed => receipt.commands != commands
+    :input_list_changed => receipt.inputs.size != inputs.size
+      or any at in 0..inputs.size { receipt.inputs[at].path != inputs[at].path }
+    :output_list_changed => receipt.outputs.size != outputs.size
+      or any at in 0..outputs.size { receipt.outputs[at].path != outputs[at].path }
+    :input_changed(path) => any at in 0..min(inputs.size, receipt.inputs.size) {
+      inputs[at].path == path
+        and receipt.inputs[at].path == path
+        and inputs[at].sha256 != receipt.inputs[at].sha256
+    }
+    :output_missing(path) => any output in outputs { output.path == path and output.sha256 is none }
+    :output_changed(path) => any at in 0..min(outputs.size, receipt.outputs.size) {
+      outputs[at].path == path
+        and receipt.outputs[at].path == path
+        and outputs[at].sha256 != receipt.outputs[at].sha256
+    }
+  }
+}
+
 fn input_causes(recorded: [Checksum], inputs: [Checksum]) -> List<Cause> {
   if recorded.size != inputs.size { return [:input_list_changed] }
   var found = List<Cause>()
@@ -70,6 +105,31 @@ pub fn causes(
   inputs: [Checksum],
   outputs: [Output],
 ) -> List<Cause> {
+  // A step is up to date exactly when its commands, its inputs and all its outputs match its
+  // receipt.
+  claim result.is_empty()
+    == (saved is :found(receipt)
+      and receipt.commands == commands
+      and receipt.inputs == inputs
+      and all_match(receipt.outputs, outputs))
+
+  // An output that's missing, or has bytes that its step didn't finish with, never looks up to
+  // date.
+  claim if result.is_empty() {
+    every output in outputs {
+      output.sha256 is some(sha256)
+        and saved is :found(receipt)
+        and any made in receipt.outputs { made.path == output.path and made.sha256 == sha256 }
+    }
+  }
+
+  // No reason is false.
+  claim match saved {
+    :absent => result == [:no_receipt]
+    :damaged => result == [:damaged_receipt]
+    :found(receipt) => every cause in result { is_true(cause, receipt, commands, inputs, outputs) }
+  }
+
   match saved {
     :absent => [:no_receipt]
     :damaged => [:damaged_receipt]
@@ -86,3 +146,5 @@ pub fn encode(receipt: Receipt) -> Text { json.encode(receipt) }
 pub fn decode(contents: [u8]) -> Saved {
   :found(json.decode_saved<Receipt>(contents) catch _ { return :damaged })
 }
+
+claim every receipt: Receipt { decode(encode(receipt)) == :found(receipt) }
