@@ -10,20 +10,51 @@ import ./wholefile { Step }
 
 pub data NotWritten { output: Text }
 
-fn read_staged(project: io.Folder, step: Step, output: Str) -> Checksum {
-  path = staging.path_of(step, output)
-  if project.stat(path)?.kind != :file { fail NotWritten { output } }
-  Checksum { path: output, sha256: checksums.of_file(project, path) }
+fn read_staged(project: io.Folder, step: Step) -> List<Checksum> {
+  var staged = List<Checksum>()
+  for at, output in step.outputs {
+    invariant staged.map(sum => sum.path) == step.outputs[..at]
+
+    path = staging.path_of(step, output)
+    if project.stat(path)?.kind != :file { fail NotWritten { output } }
+    staged.push(Checksum { path: output, sha256: checksums.of_file(project, path) })
+  }
+
+  staged
 }
 
 // Runs the step, and installs its outputs. If a command fails, or an input is no longer as it was
 // in `readings`, no output is touched.
 pub fn run(project: io.Folder, lock: io.Lock, step: Step, readings: [Reading]) -> Receipt {
+  // Nothing is installed until every command has succeeded.
+  claim before staging.install(_, _) {
+    shell.run never failed
+      and every command in step.commands { shell.run(line: command) returned _ }
+  }
+
+  // Nor until every input has been found unchanged, after the last command.
+  claim before staging.install(_, _) {
+    every reading in readings { inputs.confirm(reading) returned _ }
+  }
+
+  claim before shell.run(_, _, _, _, _) { inputs.confirm never called }
+
+  // A receipt is saved only once all the outputs are in place, and it's the one that's returned.
+  claim before receipt_files.save(_, _, _) { staging.install(_, step) returned _ }
+  claim if succeeds { receipt_files.save(_, step, result) returned _ }
+
+  // The receipt has the step's commands, its inputs as they were at the start, and every output.
+  claim if succeeds {
+    result.commands == step.commands
+      and result.inputs == readings.map(reading => reading.checksum)
+      and result.outputs.map(output => output.path) == step.outputs
+  }
+
   staging.prepare(project, step)
   stage = "{io.real_path(".")}/{staging.folder_of(step)}"
   inputs.settle(readings)
   for line in step.commands { shell.run(line, stage, step.outputs[0], step.inputs, lock) }
-  outputs = step.outputs.map(output => read_staged(project, step, output))
+  outputs = read_staged(project, step)
   for reading in readings { inputs.confirm(reading) }
 
   // The old receipt stays until the end. A mix of old and new outputs doesn't match it.

@@ -53,6 +53,24 @@ fn list_outputs(earned: Receipt, saved: Saved) -> Text {
 
 // Runs the step unless its receipt matches, and returns the receipt that now stands.
 fn Build.bring_up_to_date(edit self, step: Step) -> Receipt {
+  // A step is run if there's a cause, and only then.
+  claim before attempt.run(_, _, _, _) {
+    last receipt.causes returned found and not found.is_empty()
+  }
+
+  claim if succeeds {
+    attempt.run returned _ or (last receipt.causes returned found and found.is_empty())
+  }
+
+  // It runs only on the bytes that its inputs' steps finished with.
+  claim before attempt.run(_, _, _, given) {
+    every reading in given {
+      if (old @plan.makers).has(reading.checksum.path) {
+        (old @finished).get(reading.checksum.path) == reading.checksum.sha256
+      }
+    }
+  }
+
   readings = step.inputs.map(path => inputs.read(path, @readings.get(path)))
   for reading in readings { @readings[reading.checksum.path] = reading }
   sums = readings.map(reading => reading.checksum)

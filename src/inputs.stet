@@ -67,6 +67,12 @@ pub fn settle(readings: [Reading]) {
 
 // Reads all of an input again, and fails unless it's just as it was.
 pub fn confirm(before: Reading) {
+  claim if succeeds {
+    any read(name, earlier) returned again {
+      name == before.checksum.path and earlier is none and again == before
+    }
+  }
+
   path = before.checksum.path
   now = read(path, earlier: none) catch io.Error { reason: :missing, .. } { fail Changed { path } }
   if now != before { fail Changed { path } }

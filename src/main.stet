@@ -4,10 +4,32 @@
 import cli
 import io
 import sockets
+import ./attempt
 import ./build
 import ./plan
+import ./receipt_files
 import ./report
+import ./shell
+import ./staging
 import ./wholefile
+
+// An attempt, whose claims say when, is the only way for the runner to install an output or to save
+// a receipt.
+claim never uses staging.install except [attempt.run]
+claim never uses receipt_files.save except [attempt.run]
+
+claim never uses files except [
+  files.read,
+  io.Folder.open_to_edit,
+  io.Folder.lock,
+  shell.run,
+  staging.prepare,
+  staging.install,
+  staging.discard,
+  staging.discard_leftovers,
+  receipt_files.save,
+  receipt_files.make_durable,
+]
 
 // Runs the steps of the Wholefile in this folder that lack a matching receipt.
 data Options {

@@ -7,6 +7,8 @@ pub data Failed { reason: Text }
 // Runs `line`, and fails unless it succeeded and nothing that it started is still running.
 // `stage` is the staging folder's absolute path.
 pub fn run(line: Str, stage: Str, first_output: Str, inputs: [Text], lock: io.Lock) {
+  claim if succeeds { last exec.run returned ran and ran.status is :exited(0) }
+
   shared_lock = match Exec.from_file(lock.file, 0) {
     :ok(conn) => conn
     :failed(reason) => fail Failed { reason: "its command couldn't be given the lock: {reason}" }

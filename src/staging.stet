@@ -19,6 +19,14 @@ pub fn prepare(project: io.Folder, step: Step) {
 
 // Moves each output into place. Each move is atomic, but a kill can come between two of them.
 pub fn install(project: io.Folder, step: Step) {
+  claim if succeeds {
+    every output in step.outputs {
+      any io.Folder.rename(_, from, to, _, _) returned _ {
+        from == path_of(step, output) and to == output
+      }
+    }
+  }
+
   // What's likely to fail, as on a full disk, is done before any old output is replaced.
   project.sync_all(step.outputs.map(output => path_of(step, output)))
   for output in step.outputs {
