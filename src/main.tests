@@ -394,3 +394,18 @@ test "a step runs just when its files differ from its last run's" (events: [Even
     }
   })
 }
+
+test "a read-only folder in a staging folder doesn't block later builds" with scenarios {
+  mode = each(0o500, 0)
+  with_project(() => {
+    write_file("Wholefile", one_step("join x"))
+    write_file(".whole/stage/s/unpacked/inner/file", "")
+    main_host().run_function(() => {
+      file_details.chmod(".whole/stage/s/unpacked/inner", mode)
+      file_details.chmod(".whole/stage/s/unpacked", mode)
+      file_details.chmod(".whole/stage/s", mode)
+    })
+
+    expect run_command("").exit_code == 0 and not has_staged_files()
+  })
+}

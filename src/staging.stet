@@ -1,4 +1,5 @@
 // A step's staging folder, where its commands write, and from which its outputs are installed.
+import file_details
 import io
 import ./wholefile { Step, state_folder }
 
@@ -36,13 +37,24 @@ pub fn install(project: io.Folder, step: Step) {
   for output in step.outputs { project.rename(path_of(step, output), output) }
 }
 
-pub fn discard(project: io.Folder, step: Step) {
-  project.remove_tree(folder_of(step), durable: false)
+fn remove(project: io.Folder, folder: Str) {
+  project.remove_tree(folder, durable: false) catch io.Error { reason: :denied, .. } {
+    // A command may leave read-only folders, as when it unpacks an archive.
+    file_details.set_metadata(project, folder, mode: 0o700)
+    _ = project.walk(folder, below => {
+      file_details.set_metadata(project, "{folder}/{below}", mode: 0o700)
+      true
+    })
+
+    project.remove_tree(folder, durable: false)
+  }
 }
+
+pub fn discard(project: io.Folder, step: Step) { remove(project, folder_of(step)) }
 
 // Removes the staging folders that a killed build left, and returns the names of their steps.
 pub fn discard_leftovers(project: io.Folder) -> List<Text> {
   names = project.list_names(stages) catch io.Error { reason: :missing, .. } { return [] }
-  for name in names { project.remove_tree("{stages}/{name}", durable: false) }
+  for name in names { remove(project, "{stages}/{name}") }
   names
 }
