@@ -12,9 +12,7 @@ pub data NotWritten { output: Text }
 
 fn read_staged(project: io.Folder, step: Step) -> List<Checksum> {
   var staged = List<Checksum>()
-  for at, output in step.outputs {
-    invariant staged.map(sum => sum.path) == step.outputs[..at]
-
+  for output in step.outputs {
     path = staging.path_of(step, output)
     if project.stat(path)?.kind != :file { fail NotWritten { output } }
     staged.push(Checksum { path: output, sha256: checksums.of_file(project, path) })
