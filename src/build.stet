@@ -53,6 +53,19 @@ fn list_outputs(earned: Receipt, saved: Saved) -> Text {
 
 // Runs the step unless its receipt matches, and returns the receipt that now stands.
 fn Build.bring_up_to_date(edit self, step: Step) -> Receipt {
+  // No declared file is left out of the decision, or of the check for changed inputs.
+  claim before receipt.causes(_, commands, read_inputs, read_outputs) {
+    commands == step.commands
+      and read_inputs.size == step.inputs.size
+      and read_outputs.size == step.outputs.size
+      and (every at, path in step.inputs { read_inputs[at].path == path })
+      and (every at, path in step.outputs { read_outputs[at].path == path })
+  }
+
+  claim before attempt.run(_, _, attempted, given) {
+    attempted == step and given.map(reading => reading.checksum.path) == step.inputs
+  }
+
   // A step is run if there's a cause, and only then.
   claim before attempt.run(_, _, _, _) {
     last receipt.causes returned found and not found.is_empty()
@@ -76,7 +89,7 @@ fn Build.bring_up_to_date(edit self, step: Step) -> Receipt {
   sums = readings.map(reading => reading.checksum)
   for input in sums { @check_origin(input) }
 
-  outputs = step.outputs.map(path => checksums.of_output(@project, path))
+  outputs = checksums.of_outputs(@project, step.outputs)
   saved = receipt_files.load(@project, step)
   causes = receipt.causes(saved, step.commands, sums, outputs)
   if causes.is_empty() and saved is :found(matching) {

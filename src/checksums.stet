@@ -18,10 +18,18 @@ pub fn of_open_file(file: io.File) -> Text {
 // Reads a regular file inside the project, following no link.
 pub fn of_file(project: io.Folder, path: Str) -> Text { of_open_file(project.open(path)) }
 
-pub fn of_output(project: io.Folder, path: Str) -> Output {
+fn of_output(project: io.Folder, path: Str) -> Output {
   sha256 = of_file(project, path) catch io.Error { reason: :missing, .. } {
     return Output { path, sha256: none }
   }
 
   Output { path, sha256 }
+}
+
+pub fn of_outputs(project: io.Folder, paths: [Text]) -> List<Output> {
+  claim if succeeds { result.map(output => output.path) == paths }
+
+  var outputs = List<Output>()
+  for path in paths { outputs.push(of_output(project, path)) }
+  outputs
 }

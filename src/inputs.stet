@@ -35,13 +35,20 @@ fn link_stamps(path: Str) -> List<Stamp> {
 // An input may be anywhere, as a compiler or a system header is, and may be behind a link. If its
 // stamps are those of an `earlier` reading, its bytes aren't read again.
 pub fn read(path: Str, earlier: read Reading?) -> Reading {
+  claim if succeeds { result.checksum.path == path }
+
   {
     // The stamps come first, so that a later reading shows a write that's made during this one.
     var stamps = link_stamps(path)
     file = file_details.open_regular_file(system.any_path(path))
     stamps.push(stamp_of(file_details.metadata_of(file)))
-    if earlier is some(reading) and reading.stamps == stamps { return reading }
-    Reading { checksum: Checksum { path, sha256: checksums.of_open_file(file) }, stamps }
+    sha256 = if earlier is some(reading) and reading.stamps == stamps {
+      reading.checksum.sha256
+    } else {
+      checksums.of_open_file(file)
+    }
+
+    Reading { checksum: Checksum { path, sha256 }, stamps }
   } catch e {
     fail io.Error { ..e, path }  // Spelled as in the Wholefile.
   }
