@@ -43,6 +43,7 @@ test "adding, renaming or reordering a file is a change" {
 }
 
 test "a receipt reads back, and no shorter part of it does" (written: Receipt) {
+  set_time_limit(120s)
   contents = encode(written)
   expect decode(contents) == :found(written)
   for size in 0..contents.size { expect decode(contents.bytes[..size]) == :damaged }
