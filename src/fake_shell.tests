@@ -3,6 +3,8 @@
 //     join OUTPUT    writes the inputs, one after another, to the staged output
 //     size OUTPUT    writes their total size there
 //     put PATH TEXT  writes to a file of the project, which a command shouldn't do
+//     time OUTPUT    writes the time there, in milliseconds
+//     move FROM TO   renames a file, a folder or a link
 //     sleep          waits for a second
 //     fail           exits with 3
 import io
@@ -26,6 +28,8 @@ fn interpret(line: Str, inputs: [Text]) -> u8 {
       ["join", output] => write_slowly("{stage}/{output}", joined(inputs))
       ["size", output] => write_slowly("{stage}/{output}", "{joined(inputs).size}")
       ["put", path, text] => write_slowly(path, text)
+      ["time", output] => write_slowly("{stage}/{output}", "{Clock.now().ms()}")
+      ["move", from, to] => io.rename(system.any_path(from), system.any_path(to))
       ["sleep"] => _ = tasks.sleep(1s)
       ["fail"] => return 3
       else => panic("unknown command")

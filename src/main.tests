@@ -1,5 +1,6 @@
 // These tests run the real main on a simulated machine.
 import file_details
+import io
 import sim
 import tasks
 import server/scenarios {
@@ -220,6 +221,29 @@ test "an input that changes during a step voids the result, even if it's put bac
   })
 }
 
+fn change_time(path: Path) -> Moment {
+  found = main_host().run_function(() => file_details.metadata(path, follow: false))
+  (found else panic("the test made it")).changed.moment()
+}
+
+// An edit in the same tick of the clock would leave the change time as it was.
+test "no command starts within a tick of the last change to an input or its link" with scenarios {
+  newest: Path = each("a", "b", "link")
+  with_project(() => {
+    write_file("Wholefile", "step s\nin a link\nout x\nrun time x")
+    main_host().run_function(() => file_details.make_symlink("b", "link"))
+    wait(10s + 1ms)
+    main_host().run_function(() => {
+      io.rename(newest, "away")
+      io.rename("away", newest)
+    })
+
+    expect run_command("").exit_code == 0
+    started = Moment.from_ms(read_file("x")?.to_int() else panic("it's a time"))
+    expect 20ms <= started - change_time(newest) < 1s
+  })
+}
+
 test "whenever an input is edited, the next build's output is right" with scenarios {
   operation = each(1..=120)
   is_put_back = each(false, true)
@@ -343,6 +367,30 @@ test "a shared input is read again if it's edited between two steps" with scenar
     expect read_file("x") == "one" and read_file("y") == "new"
     expect run_command("s t")
       == printed(["s: running, because input a changed", "s: installed x", "t: up to date"])
+  })
+}
+
+test "a shared input is read again if it's now another file of the same age" with scenarios {
+  files: List<(Str, [u8])> = [("d/a", "one"), ("other/a", "two")]
+  scenarios.run(main, autostart: false, files: files, other_programs: fake_shell.run, () => {
+    wholefile = """
+      step s
+        in  d/a
+        out x
+        run join x
+      step swapper
+        out e
+        run move d kept; move other d; join e
+      step t
+        in  d/a
+        out y
+        run join y
+      """
+    write_file("Wholefile", wholefile)
+    expect change_time("d/a") == change_time("other/a")
+    expect run_command("t").exit_code == 0 and read_file("y") == "one"
+    expect run_command("").exit_code == 0
+    expect read_file("x") == "one" and read_file("y") == "two"
   })
 }
 

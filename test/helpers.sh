@@ -22,9 +22,9 @@ holds() {
   [ "$(cat "$1")" = "$2" ] || die "expected '$2' in $1, but got: $(cat "$1")"
 }
 
-# Declares a step named s that makes x from a.
+# Declares a step named s that makes x by the command $1, from the input $2 or else from a.
 one_step() {
-  printf 'step s\nin a\nout x\nrun %s\n' "$1" > Wholefile
+  printf 'step s\nin %s\nout x\nrun %s\n' "${2:-a}" "$1" > Wholefile
 }
 
 # Waits up to 30 s for a command to succeed.

@@ -3,11 +3,12 @@
 set -e
 . "$(dirname "$0")/helpers.sh"
 
+# Takes a command, and the input that it changes if that isn't a.
 voids() {
   echo old > x
-  one_step "$1"
+  one_step "$@"
   build 1
-  says "s: failed, because input a changed while it ran, which voids the result"
+  says "s: failed, because input ${2:-a} changed while it ran, which voids the result"
   holds x old
 }
 
@@ -20,6 +21,12 @@ echo one > first
 echo two > second
 ln -s first a
 voids 'ln -sf second a; cp a "$OUT"; ln -sf first a'
+
+mkdir d other
+echo one > d/a
+echo two > other/a
+ln -s d current
+voids 'ln -sfn other current; cp "$1" "$OUT"; ln -sfn d current' current/a
 
 one_step 'cp a "$OUT"'
 build 0
