@@ -4,9 +4,8 @@
 - **Is an input that was only touched during a step "changed"?** It's taken to be. An edit that was
   undone before the step ended looks just the same, and the command may have read the edited bytes.
   So a `touch`, a `chmod` or a new hard link during the step voids it too.
-- **How far does "an input that changes" reach?** It covers the file and each link that its path
-  names. If a folder above it, or a link that's only reached through another link, is swapped *and
-  swapped back* within one step, that isn't seen.
+- **How far does "an input that changes" reach?** It covers the file and each link that leads to
+  it. If a folder above it is swapped *and swapped back* within one step, that isn't seen.
 - **Does "byte for byte the same" cover a file's mode?** It's taken not to. A receipt holds only
   checksums, so a `chmod` between runs rebuilds nothing.
 

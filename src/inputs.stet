@@ -3,34 +3,15 @@ import file_details
 import io
 import system { FileTime }
 import tasks
-import unix
 import ./checksums
 import ./receipt { Checksum }
-
-// Any write, rename or replacement gives a file a new stamp. Its time is the inode's change time,
-// which `touch` and `cp -p` can't put back.
-pub data Stamp { device: Int, inode: Int, changed: FileTime }
+import ./routes { Stamp }
 
 // The checksum alone would miss an edit that was undone after the command had read it. So a reading
-// also has the stamps of the file and of the links in its path.
+// also has the stamps of the file and of the links that lead to it.
 pub data Reading { checksum: Checksum, stamps: List<Stamp> }
 
 pub data Changed { path: Text }
-
-fn stamp_of(found: unix.Metadata) -> Stamp {
-  Stamp { device: found.device, inode: found.inode, changed: found.changed }
-}
-
-fn link_stamps(path: Str) -> List<Stamp> {
-  var stamps = List<Stamp>()
-  for end in 1..=path.size {
-    if end < path.size and path[end] != '/' { continue }
-    found = file_details.metadata(system.any_path(path[..end]), follow: false) else break
-    if found.kind is :link { stamps.push(stamp_of(found)) }
-  }
-
-  stamps
-}
 
 // An input may be anywhere, as a compiler or a system header is, and may be behind a link. If its
 // stamps are those of an `earlier` reading, its bytes aren't read again.
@@ -39,9 +20,9 @@ pub fn read(path: Str, earlier: read Reading?) -> Reading {
 
   {
     // The stamps come first, so that a later reading shows a write that's made during this one.
-    var stamps = link_stamps(path)
+    var stamps = routes.of(path).links
     file = file_details.open_regular_file(system.any_path(path))
-    stamps.push(stamp_of(file_details.metadata_of(file)))
+    stamps.push(routes.stamp_of(file_details.metadata_of(file)))
     sha256 = if earlier is some(reading) and reading.stamps == stamps {
       reading.checksum.sha256
     } else {

@@ -28,6 +28,14 @@ echo two > other/a
 ln -s d current
 voids 'ln -sfn other current; cp "$1" "$OUT"; ln -sfn d current' current/a
 
+# Links that only other links name, one of them by a name that isn't UTF-8.
+mid=$(printf 'mid\377')
+ln -s first "$mid"
+ln -s "$mid" outer
+voids 'm=$(readlink outer); ln -sf second $m; cp "$1" "$OUT"; ln -sf first $m' outer
+ln -s "$PWD/current/a" absolute
+voids 'ln -sfn other current; cp "$1" "$OUT"; ln -sfn d current' absolute
+
 one_step 'cp a "$OUT"'
 build 0
 cp -p first kept

@@ -1,0 +1,59 @@
+// Follows a path a name at a time, as Linux does, to find all that decides which file it leads to.
+import file_details
+import io
+import system { FileTime }
+import unix
+
+const max_links = 40  // Linux follows no more than this, so opening the path will fail.
+
+// Any write, rename or replacement gives a file a new stamp. Its time is the inode's change time,
+// which `touch` and `cp -p` can't put back.
+pub data Stamp { device: Int, inode: Int, changed: FileTime }
+
+pub data Route {
+  links: List<Stamp> = [],  // Every link that's followed, even one that only another link names.
+}
+
+pub fn stamp_of(found: unix.Metadata) -> Stamp {
+  Stamp { device: found.device, inode: found.inode, changed: found.changed }
+}
+
+fn names_last_first(path: Str) -> List<Text> {
+  names: List<Text> = path.split('/').map(name => copy name)
+  names.reversed()
+}
+
+// If the path leads nowhere, this is its route as far as it goes.
+pub fn of(path: Str) -> Route {
+  var route = Route {}, ahead = names_last_first(path)
+
+  // The folder that's been reached, named with no link in it. The root is "".
+  var here: Text = if path.starts_with("/") { "" } else { "." }
+  while ahead.pop() is some(name) and route.links.size <= max_links {
+    match name {
+      "" | "." => {}
+      ".." if here == "." => {
+        // What's above the project depends on where the project is, so go there from the root.
+        ahead.append(names_last_first("{io.real_path(".")}/.."))
+        here = ""
+      }
+      ".." => here = here.cut_last('/').0
+      else => {
+        place = "{here}/{name}"
+        found = file_details.metadata(system.any_path(place), follow: false) else break
+        match found.kind {
+          :folder => here = place
+          :link => {
+            route.links.push(stamp_of(found))
+            target = system.decode_file_name(file_details.link_target(system.any_path(place)))
+            ahead.append(names_last_first(target))
+            if target.starts_with("/") { here = "" }
+          }
+          else => break
+        }
+      }
+    }
+  }
+
+  route
+}

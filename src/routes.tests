@@ -1,0 +1,49 @@
+import system { FakeDisk }
+
+with Fs, Disk, FileInfo, FileControl = FakeDisk.new()
+
+fn make_tree() {
+  for path in ["a", "d/a", "d/e/a", "/top/a"] { Fs.files[path] = [] }
+  file_details.make_symlink("a", "near")
+  file_details.make_symlink("near", "far")
+  file_details.make_symlink("d/e", "deep")
+  file_details.make_symlink("../far", "d/up")
+  file_details.make_symlink("/here/deep", "/top/in")
+  file_details.make_symlink("circle", "circle")
+}
+
+fn stamp_at(path: Str) -> Stamp {
+  stamp_of(file_details.metadata(system.any_path(path), follow: false) else panic("it was made"))
+}
+
+test "a route has every link that's followed" {
+  (path, links): (Str, List<Text>) = each(
+    ("d/e/a", []),
+    ("near", ["near"]),
+    ("far", ["far", "near"]),
+    (".//deep/./a", ["deep"]),
+    ("deep/../up", ["deep", "d/up", "far", "near"]),
+    ("../top/in/a", ["/top/in", "deep"]),
+    ("/../top/in/../../near", ["/top/in", "deep", "near"]),
+    ("deep/missing/near", ["deep"]),
+    ("a/near", []),
+  )
+  make_tree()
+  expect of(path).links == links.map(link => stamp_at(link))
+}
+
+test "a circle of links comes to an end" {
+  make_tree()
+  expect of("circle").links.size == 41
+}
+
+test "a stamp tells apart two files that differ in device, inode or change time" {
+  make_tree()
+  found = file_details.metadata("a", follow: false) else panic("it was made")
+  other = each(
+    unix.Metadata { ..found, device: found.device + 1 },
+    unix.Metadata { ..found, inode: found.inode + 1 },
+    unix.Metadata { ..found, changed: FileTime.from_seconds(found.changed.seconds, 1) },
+  )
+  expect stamp_of(other) != stamp_of(found)
+}
