@@ -1,11 +1,11 @@
 // Reads a step's inputs, and tells whether they changed while it ran.
 import file_details
 import io
-import system { FileTime }
-import tasks
+import system
 import ./checksums
 import ./receipt { Checksum }
-import ./routes { Stamp }
+import ./routes
+import ./stamps { Stamp }
 
 // The checksum alone would miss an edit that was undone after the command had read it. So a reading
 // also has the stamps of the file and of the links that lead to it.
@@ -20,38 +20,23 @@ pub fn read(path: Str, earlier: read Reading?) -> Reading {
 
   {
     // The stamps come first, so that a later reading shows a write that's made during this one.
-    var stamps = routes.of(path).links
+    var taken = routes.of(path).links
     file = file_details.open_regular_file(system.any_path(path))
-    stamps.push(routes.stamp_of(file_details.metadata_of(file)))
-    sha256 = if earlier is some(reading) and reading.stamps == stamps {
+    taken.push(stamps.of(file_details.metadata_of(file)))
+    sha256 = if earlier is some(reading) and reading.stamps == taken {
       reading.checksum.sha256
     } else {
       checksums.of_open_file(file)
     }
 
-    Reading { checksum: Checksum { path, sha256 }, stamps }
+    Reading { checksum: Checksum { path, sha256 }, stamps: taken }
   } catch e {
     fail io.Error { ..e, path }  // Spelled as in the Wholefile.
   }
 }
 
-// How long it is until a write is sure to get a later time than `changed`. Linux's clock for files
-// ticks at least every 10 ms, but some file systems keep only whole or even seconds.
-fn time_to_next_tick(changed: FileTime, now: Moment) -> Duration {
-  tick = if changed.subsecond_nanos == 0 { 2s + 20ms } else { 20ms }
-  age = now - changed.moment()
-  if age < 0s { tick } else if age < tick { tick - age } else { 0s }
-}
-
-// Waits until no edit could leave one of these stamps as it is.
-pub fn settle(readings: [Reading]) {
-  now = Clock.now()
-  waits = readings.flat_map(reading => {
-    reading.stamps.map(stamp => time_to_next_tick(stamp.changed, now))
-  })
-
-  if waits.max() is some(longest) and longest > 0s { _ = tasks.sleep(longest) }
-}
+// Waits until no edit could leave one of these readings as it is.
+pub fn settle(readings: [Reading]) { stamps.settle(readings.flat_map(reading => reading.stamps)) }
 
 // Reads all of an input again, and fails unless it's just as it was.
 pub fn confirm(before: Reading) {

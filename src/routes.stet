@@ -1,21 +1,13 @@
 // Follows a path a name at a time, as Linux does, to find all that decides which file it leads to.
 import file_details
 import io
-import system { FileTime }
-import unix
+import system
+import ./stamps { Stamp }
 
 const max_links = 40  // Linux follows no more than this, so opening the path will fail.
 
-// Any write, rename or replacement gives a file a new stamp. Its time is the inode's change time,
-// which `touch` and `cp -p` can't put back.
-pub data Stamp { device: Int, inode: Int, changed: FileTime }
-
 pub data Route {
   links: List<Stamp> = [],  // Every link that's followed, even one that only another link names.
-}
-
-pub fn stamp_of(found: unix.Metadata) -> Stamp {
-  Stamp { device: found.device, inode: found.inode, changed: found.changed }
 }
 
 fn names_last_first(path: Str) -> List<Text> {
@@ -44,7 +36,7 @@ pub fn of(path: Str) -> Route {
         match found.kind {
           :folder => here = place
           :link => {
-            route.links.push(stamp_of(found))
+            route.links.push(stamps.of(found))
             target = system.decode_file_name(file_details.link_target(system.any_path(place)))
             ahead.append(names_last_first(target))
             if target.starts_with("/") { here = "" }

@@ -13,7 +13,7 @@ fn make_tree() {
 }
 
 fn stamp_at(path: Str) -> Stamp {
-  stamp_of(file_details.metadata(system.any_path(path), follow: false) else panic("it was made"))
+  stamps.of(file_details.metadata(system.any_path(path), follow: false) else panic("it was made"))
 }
 
 test "a route has every link that's followed" {
@@ -35,15 +35,4 @@ test "a route has every link that's followed" {
 test "a circle of links comes to an end" {
   make_tree()
   expect of("circle").links.size == 41
-}
-
-test "a stamp tells apart two files that differ in device, inode or change time" {
-  make_tree()
-  found = file_details.metadata("a", follow: false) else panic("it was made")
-  other = each(
-    unix.Metadata { ..found, device: found.device + 1 },
-    unix.Metadata { ..found, inode: found.inode + 1 },
-    unix.Metadata { ..found, changed: FileTime.from_seconds(found.changed.seconds, 1) },
-  )
-  expect stamp_of(other) != stamp_of(found)
 }

@@ -1,0 +1,27 @@
+// Tells whether a file, a link or a folder has changed, without reading it.
+import system { FileTime }
+import tasks
+import unix
+
+// Any write, rename or replacement gives a file a new stamp. Its time is the inode's change time,
+// which `touch` and `cp -p` can't put back.
+pub data Stamp { device: Int, inode: Int, changed: FileTime }
+
+pub fn of(found: unix.Metadata) -> Stamp {
+  Stamp { device: found.device, inode: found.inode, changed: found.changed }
+}
+
+// How long it is until a write is sure to get a later time than `changed`. Linux's clock for files
+// ticks at least every 10 ms, but some file systems keep only whole or even seconds.
+fn time_to_next_tick(changed: FileTime, now: Moment) -> Duration {
+  tick = if changed.subsecond_nanos == 0 { 2s + 20ms } else { 20ms }
+  age = now - changed.moment()
+  if age < 0s { tick } else if age < tick { tick - age } else { 0s }
+}
+
+// Waits until no edit could leave one of these stamps as it is.
+pub fn settle(taken: [Stamp]) {
+  now = Clock.now()
+  waits = taken.map(stamp => time_to_next_tick(stamp.changed, now))
+  if waits.max() is some(longest) and longest > 0s { _ = tasks.sleep(longest) }
+}
