@@ -4,8 +4,10 @@
 - **Is an input that was only touched during a step "changed"?** It's taken to be. An edit that was
   undone before the step ended looks just the same, and the command may have read the edited bytes.
   So a `touch`, a `chmod` or a new hard link during the step voids it too.
-- **How far does "an input that changes" reach?** It covers the file and each link that leads to
-  it. If a folder above it is swapped *and swapped back* within one step, that isn't seen.
+- **How far does "an input that changes" reach?** It covers the file, and every link and folder
+  that its path goes through, even if one is swapped and put back within the step. Three things
+  leave no trace if they're undone before the step ends: a mount, a write through a shared memory
+  map that was already dirty, and a folder's move by another machine on a network disk.
 - **Does "byte for byte the same" cover a file's mode?** It's taken not to. A receipt holds only
   checksums, so a `chmod` between runs rebuilds nothing.
 
@@ -21,6 +23,8 @@
 ## Other rules
 - Steps run one at a time. After a failure, those that don't need the failed step still run.
 - A voided step counts as failed, and isn't tried again until the next build.
+- Making other files in an input's folders doesn't void a step, unless inotify can't watch them or
+  loses events. Then it does if both a folder and its parent changed, since that looks like a swap.
 - Each `run` line has its own shell, with no standard input. It fails if it leaves a process running,
   and that process is killed.
 - A step's inputs are its commands' arguments, so their names have to fit Linux's limit on those.

@@ -7,4 +7,4 @@ limits src/main.stet
   may run bash -euo pipefail -c *
   only src/shell may use programs
   only src/shell may use exec.any_program
-  only src/inputs, src/routes may use system.any_path
+  only src/folder_watch, src/inputs, src/routes may use system.any_path

@@ -1,6 +1,8 @@
 // One attempt at a step: run its commands, check what they made, and install it with a receipt.
 import io
+import tasks
 import ./checksums
+import ./folder_watch { FolderWatch }
 import ./inputs { Reading }
 import ./receipt { Checksum, Receipt }
 import ./receipt_files
@@ -23,7 +25,13 @@ fn read_staged(project: io.Folder, step: Step) -> List<Checksum> {
 
 // Runs the step, and installs its outputs. If a command fails, or an input is no longer as it was
 // in `readings`, no output is touched.
-pub fn run(project: io.Folder, lock: io.Lock, step: Step, readings: [Reading]) -> Receipt {
+pub fn run(
+  project: io.Folder,
+  lock: io.Lock,
+  edit watch: FolderWatch,
+  step: Step,
+  readings: [Reading],
+) -> Receipt {
   // Nothing is installed until every command has succeeded.
   claim before staging.install(_, _) {
     shell.run never failed
@@ -50,10 +58,23 @@ pub fn run(project: io.Folder, lock: io.Lock, step: Step, readings: [Reading]) -
 
   staging.prepare(project, step)
   stage = "{io.real_path(".")}/{staging.folder_of(step)}"
+  watch.start(readings.flat_map(reading => reading.folders))
   inputs.settle(readings)
-  for line in step.commands { shell.run(line, stage, step.outputs[0], step.inputs, lock) }
+  tasks.cancel_when_with(
+    edit watch,
+    () => for line in step.commands { shell.run(line, stage, step.outputs[0], step.inputs, lock) },
+    (edit listening) => listening.listen(),
+  )
   outputs = read_staged(project, step)
   for reading in readings { inputs.confirm(reading) }
+
+  // This comes last, since a folder could be put back just before its input was confirmed.
+  moved = watch.moved()
+  for reading in readings {
+    if reading.folders.any(folder => moved.has(folder)) {
+      fail inputs.Changed { path: reading.checksum.path }
+    }
+  }
 
   // The old receipt stays until the end. A mix of old and new outputs doesn't match it.
   earned = Receipt {

@@ -3,6 +3,7 @@ import io
 import tasks
 import ./attempt
 import ./checksums
+import ./folder_watch { FolderWatch }
 import ./inputs { Reading }
 import ./plan { Plan }
 import ./receipt { Checksum, Receipt, Saved }
@@ -16,6 +17,7 @@ type Build {
   project: read io.Folder,
   lock: read io.Lock,
   plan: read Plan,
+  watch: FolderWatch,
   finished: Map<Text, Text> = Map(),     // The checksum of each output whose step has finished.
   readings: Map<Text, Reading> = Map(),  // Each input's latest, since many steps may share one.
 }
@@ -62,12 +64,12 @@ fn Build.bring_up_to_date(edit self, step: Step) -> Receipt {
       and (every at, path in step.outputs { read_outputs[at].path == path })
   }
 
-  claim before attempt.run(_, _, attempted, given) {
+  claim before attempt.run(_, _, _, attempted, given) {
     attempted == step and given.map(reading => reading.checksum.path) == step.inputs
   }
 
   // A step is run if there's a cause, and only then.
-  claim before attempt.run(_, _, _, _) {
+  claim before attempt.run(_, _, _, _, _) {
     last receipt.causes returned found and not found.is_empty()
   }
 
@@ -76,7 +78,7 @@ fn Build.bring_up_to_date(edit self, step: Step) -> Receipt {
   }
 
   // It runs only on the bytes that its inputs' steps finished with.
-  claim before attempt.run(_, _, _, given) {
+  claim before attempt.run(_, _, _, _, given) {
     every reading in given {
       if (old @plan.makers).has(reading.checksum.path) {
         (old @finished).get(reading.checksum.path) == reading.checksum.sha256
@@ -98,7 +100,7 @@ fn Build.bring_up_to_date(edit self, step: Step) -> Receipt {
   }
 
   report.progress("{step.name}: running, because {causes.map(cause => cause.message()).join("; ")}")
-  earned = attempt.run(@project, @lock, step, readings)
+  earned = attempt.run(@project, @lock, edit @watch, step, readings)
   report.progress("{step.name}: installed {list_outputs(earned, saved)}")
   earned
 }
@@ -137,7 +139,7 @@ pub fn run(project: io.Folder, lock: io.Lock, plan: Plan) -> Bool {
     report.progress("{name}: discarded what an interrupted build had staged")
   }
 
-  var build = Build { project, lock, plan }, all_finished = true
+  var build = Build { project, lock, plan, watch: FolderWatch() }, all_finished = true
   for step in plan.steps {
     if tasks.is_canceled() { return false }
     if not build.try_step(step) { all_finished = false }

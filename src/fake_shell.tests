@@ -4,7 +4,7 @@
 //     size OUTPUT    writes their total size there
 //     put PATH TEXT  writes to a file of the project, which a command shouldn't do
 //     time OUTPUT    writes the time there, in milliseconds
-//     move FROM TO   renames a file, a folder or a link
+//     swap A B       exchanges two files, folders or links, by three renames
 //     sleep          waits for a second
 //     fail           exits with 3
 import io
@@ -19,6 +19,12 @@ fn write_slowly(path: Str, contents: [u8]) {
   file.add(contents[contents.size / 2..])
 }
 
+pub fn swap_names(first: Str, second: Str) {
+  for (from, to) in [(first, "aside"), (second, first), ("aside", second)] {
+    io.rename_new(system.any_path(from), system.any_path(to), durable: false)
+  }
+}
+
 fn joined(inputs: [Text]) -> List<u8> { inputs.flat_map(path => io.read(system.any_path(path))) }
 
 fn interpret(line: Str, inputs: [Text]) -> u8 {
@@ -29,7 +35,7 @@ fn interpret(line: Str, inputs: [Text]) -> u8 {
       ["size", output] => write_slowly("{stage}/{output}", "{joined(inputs).size}")
       ["put", path, text] => write_slowly(path, text)
       ["time", output] => write_slowly("{stage}/{output}", "{Clock.now().ms()}")
-      ["move", from, to] => io.rename(system.any_path(from), system.any_path(to))
+      ["swap", first, second] => swap_names(first, second)
       ["sleep"] => _ = tasks.sleep(1s)
       ["fail"] => return 3
       else => panic("unknown command")

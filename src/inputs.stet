@@ -8,8 +8,8 @@ import ./routes
 import ./stamps { Stamp }
 
 // The checksum alone would miss an edit that was undone after the command had read it. So a reading
-// also has the stamps of the file and of the links that lead to it.
-pub data Reading { checksum: Checksum, stamps: List<Stamp> }
+// also has the stamps of the file and of the links that lead to it, and the folders to watch.
+pub data Reading { checksum: Checksum, stamps: List<Stamp>, folders: List<Text> }
 
 pub data Changed { path: Text }
 
@@ -20,16 +20,16 @@ pub fn read(path: Str, earlier: read Reading?) -> Reading {
 
   {
     // The stamps come first, so that a later reading shows a write that's made during this one.
-    var taken = routes.of(path).links
+    route = routes.of(path)
     file = file_details.open_regular_file(system.any_path(path))
-    taken.push(stamps.of(file_details.metadata_of(file)))
+    taken = route.links + [stamps.of(file_details.metadata_of(file))]
     sha256 = if earlier is some(reading) and reading.stamps == taken {
       reading.checksum.sha256
     } else {
       checksums.of_open_file(file)
     }
 
-    Reading { checksum: Checksum { path, sha256 }, stamps: taken }
+    Reading { checksum: Checksum { path, sha256 }, stamps: taken, folders: route.folders }
   } catch e {
     fail io.Error { ..e, path }  // Spelled as in the Wholefile.
   }

@@ -8,12 +8,13 @@ import server/scenarios {
   write_file,
 }
 import ./fake_shell
+import ./receipt
 
 fn with_project(scene: fn()) {
   scenarios.run(
     main,
     autostart: false,
-    files: [("a", "one"), ("b", "two")],
+    files: [("a", "one"), ("b", "two"), ("d/a", "one"), ("other/a", "two")],
     other_programs: fake_shell.run,
     scene,
   )
@@ -32,8 +33,10 @@ const pair_and_last = """
     run size out/size
   """
 
-// A step named s that makes x from a.
-fn one_step(command: Str) -> Text { "step s\nin a\nout x\nrun {command}\n" }
+// A step named s that makes x from this input.
+fn step_on(input: Str, command: Str) -> Text { "step s\nin {input}\nout x\nrun {command}\n" }
+
+fn one_step(command: Str) -> Text { step_on("a", command) }
 
 fn printed(lines: [Str]) -> CommandResult { CommandResult { stdout: lines.join("\n") + "\n" } }
 
@@ -262,6 +265,84 @@ test "whenever an input is edited, the next build's output is right" with scenar
   })
 }
 
+fn limit_watches(limit: Int?) {
+  main_host().edit_disk(disk => { disk.max_watches = limit })
+}
+
+test "whatever is swapped on the way to an input voids the result, even if it's put back"
+    with scenarios {
+  (input, swapped) = each(
+    ("d/a", "d other"),
+    ("d/e/a", "d other"),
+    ("d/e/a", "d/e other/e"),
+    ("d/e/../a", "d/e other/e"),
+    ("/here/d/a", "d other"),
+    ("../here/d/a", "d other"),
+    ("outer", "mid b"),
+    ("outer", "d other"),
+    ("current/a", "current other"),
+    ("current/a", "d/e other/e"),
+  )
+  max_watches: Int? = each(none, 0, 1)
+  with_project(() => {
+    for path in ["d/e/a", "other/e/a", "x"] { write_file(path, path) }
+    main_host().run_function(() => {
+      file_details.make_symlink("d/a", "mid")
+      file_details.make_symlink("mid", "outer")
+      file_details.make_symlink("d/e", "current")
+    })
+
+    limit_watches(max_watches)
+    write_file("Wholefile", step_on(input, "swap {swapped}; join x; swap {swapped}"))
+    ran = run_command("")
+    expect ran.exit_code == 1 and ran.stderr == voided.replace("input a", "input {input}")
+    expect read_file("x") == "x" and read_file(".whole/receipts/s") is none
+  })
+}
+
+test "other changes in an input's folders don't void the result" with scenarios {
+  (command, max_watches): (Str, Int?) = each(
+    ("put new 1; put d/new 1; swap a b; swap other b", none),
+    ("put new 1", 0),
+    ("put d/new 1", 0),
+  )
+  with_project(() => {
+    limit_watches(max_watches)
+    write_file("Wholefile", step_on("d/a", "{command}; join x"))
+    expect run_command("").exit_code == 0 and read_file("x") == "one"
+  })
+}
+
+test "a folder that was moved during one step doesn't void the next" with scenarios {
+  with_project(() => {
+    next = "step t\nin d/a\nout y\nrun put new 1; put d/new 1; join y"
+    write_file("Wholefile", step_on("d/a", "swap d other; swap d other; fail") + next)
+    expect run_command("").stderr == "s: failed, because its command exited with 3\n"
+    expect read_file("y") == "one"
+  })
+}
+
+test "whenever a folder is swapped, no receipt credits an input with another's bytes"
+    with scenarios {
+  // The test makes one swap, and the command may make another, which undoes it.
+  command = each("join x", "join x; swap d other", "swap d other; join x")
+  operation = each(1..=150)
+  with_project(() => {
+    write_file("Wholefile", step_on("d/a", command))
+    (_, swapped) = sim.pause_at_file_operation(
+      operation,
+      1m,
+      () => run_command(""),
+      _ => main_host().run_function(() => fake_shell.swap_names("d", "other") catch _ {}),
+    )
+    if operation == 150 { expect swapped is none }  // So no operation was left out.
+    if read_file(".whole/receipts/s") is some(saved) {
+      expect receipt.decode(saved) is :found(copied)
+        and copied.inputs[0].sha256 == copied.outputs[0].sha256
+    }
+  })
+}
+
 test "no step runs on an output that was damaged earlier in the same build" with scenarios {
   with_project(() => {
     others = """
@@ -371,8 +452,7 @@ test "a shared input is read again if it's edited between two steps" with scenar
 }
 
 test "a shared input is read again if it's now another file of the same age" with scenarios {
-  files: List<(Str, [u8])> = [("d/a", "one"), ("other/a", "two")]
-  scenarios.run(main, autostart: false, files: files, other_programs: fake_shell.run, () => {
+  with_project(() => {
     wholefile = """
       step s
         in  d/a
@@ -380,7 +460,7 @@ test "a shared input is read again if it's now another file of the same age" wit
         run join x
       step swapper
         out e
-        run move d kept; move other d; join e
+        run swap d other; join e
       step t
         in  d/a
         out y

@@ -7,7 +7,8 @@ import ./stamps { Stamp }
 const max_links = 40  // Linux follows no more than this, so opening the path will fail.
 
 pub data Route {
-  links: List<Stamp> = [],  // Every link that's followed, even one that only another link names.
+  links: List<Stamp> = [],   // Every link that's followed, even one that only another link names.
+  folders: List<Text> = [],  // Every folder that's entered, in order, as in ./d or /usr/lib.
 }
 
 fn names_last_first(path: Str) -> List<Text> {
@@ -34,7 +35,10 @@ pub fn of(path: Str) -> Route {
         place = "{here}/{name}"
         found = file_details.metadata(system.any_path(place), follow: false) else break
         match found.kind {
-          :folder => here = place
+          :folder => {
+            route.folders.push(place)
+            here = place
+          }
           :link => {
             route.links.push(stamps.of(found))
             target = system.decode_file_name(file_details.link_target(system.any_path(place)))

@@ -32,6 +32,18 @@ test "a route has every link that's followed" {
   expect of(path).links == links.map(link => stamp_at(link))
 }
 
+test "a route has every folder that's entered, named with no link" {
+  (path, folders): (Str, List<Text>) = each(
+    ("a", []),
+    ("d/e/../a", ["./d", "./d/e"]),
+    ("deep/a", ["./d", "./d/e"]),
+    ("../top/a", ["/here", "/top"]),
+    ("/top/in/a", ["/top", "/here", "/here/d", "/here/d/e"]),
+  )
+  make_tree()
+  expect of(path).folders == folders
+}
+
 test "a circle of links comes to an end" {
   make_tree()
   expect of("circle").links.size == 41

@@ -36,6 +36,20 @@ voids 'm=$(readlink outer); ln -sf second $m; cp "$1" "$OUT"; ln -sf first $m' o
 ln -s "$PWD/current/a" absolute
 voids 'ln -sfn other current; cp "$1" "$OUT"; ln -sfn d current' absolute
 
+# A folder that's swapped and put back, however the path comes to it.
+swap='mv d kept; mv other d; cp "$1" "$OUT"; mv d other; mv kept d'
+for input in d/a current/a absolute "../${PWD##*/}/d/a"; do voids "$swap" "$input"; done
+voids 'mv d kept; ln -s other d; cp "$1" "$OUT"; rm d; mv kept d' d/a
+
+# More events than Linux will queue don't void a step, nor hide a swap if they're lost.
+events=$(cat /proc/sys/fs/inotify/max_queued_events)
+flood="for ((n = 0; n < $events; n++)); do echo >&7; echo >&8; done 7> noise 8> more"
+one_step "touch d/new; $flood; cp d/a \"\$OUT\"" d/a
+build 0
+holds x one
+runner='read -r _ _ _ runner _ < /proc/$PPID/stat'
+voids "$runner; kill -STOP \$runner; trap 'kill -CONT \$runner' EXIT; $flood; $swap" d/a
+
 one_step 'cp a "$OUT"'
 build 0
 cp -p first kept

@@ -1,0 +1,139 @@
+// Tells whether a folder on the way to an input was moved while a step ran, even if it's back now.
+//
+// A folder's stamp can't say, since it also changes whenever a file is made in it. So the folder's
+// parent is watched with inotify, and stamps only decide where that can't be relied on.
+import file_details
+import system
+import tasks
+import unix
+import ./stamps { Stamp }
+
+const max_catch_up = 2s
+
+// A name in a watched folder.
+data Entry { watch_id: Int, name: List<u8> }
+
+data Folder {
+  entry: Entry?,  // This is none if its parent couldn't be watched.
+  own: Stamp?,
+  parent: Stamp?,
+}
+
+// One serves a whole build, since closing it can take 10 ms.
+pub type FolderWatch {
+  watcher: unix.Watcher?,
+  folders: Map<Text, Folder> = Map(),
+  is_moved: Map<Entry, Bool> = Map(),
+  has_lost_events: Bool = false,
+}
+
+pub fn FolderWatch.new() -> FolderWatch {
+  FolderWatch { watcher: if take unix.Watch.open() is :ok(watcher) { watcher } else { none } }
+}
+
+fn parent_of(path: Str) -> Text { "{path.cut_last('/').0}/." }
+
+fn stamp_at(path: Str) -> Stamp? {
+  stamps.of(try file_details.metadata(system.any_path(path), follow: false))
+}
+
+fn FolderWatch.add(self, path: Str) -> Int? {
+  some(watcher) = @watcher else return none
+  if unix.Watch.add(watcher, system.any_path(path)) is :ok(id) { id } else { none }
+}
+
+fn FolderWatch.remove(self, id: Int) {
+  if @watcher is some(watcher) { _ = unix.Watch.remove(watcher, id) }
+}
+
+// Begins to watch these folders in place of the last step's. They have to be as a Route lists them,
+// with parents first, so that a swap can't put a watch on the wrong folder unnoticed.
+pub fn FolderWatch.start(edit self, paths: [Text]) {
+  // New watches get new ids, so an event that's left from the last step matches no entry.
+  for id in Set.of(@is_moved.map((entry, _) => entry.watch_id)) { @remove(id) }
+  @folders = Map()
+  @is_moved = Map()
+  @has_lost_events = false
+
+  var deciding = List<Stamp>()
+  for path in paths {
+    if @folders.has(path) { continue }
+    name = system.raw_name_bytes(path.cut_last('/').1 else panic("a route's folder has a parent"))
+    entry = @add(parent_of(path)).map(watch_id => Entry { watch_id, name })
+    folder = Folder { entry, own: stamp_at(path), parent: stamp_at(parent_of(path)) }
+    match entry {
+      some(watched) => @is_moved[watched] = false
+      none => deciding.extend([folder.own, folder.parent].filter_map(stamp => stamp))
+    }
+
+    @folders[path] = folder
+  }
+
+  stamps.settle(deciding)
+}
+
+type Heard = events | silence | nothing_known
+
+// Waits for some events, and notes the moves among them.
+fn FolderWatch.read_events(edit self) -> Heard {
+  some(watcher) = @watcher else return :nothing_known
+  changes = match unix.Watch.read(watcher) {
+    :ok(changes) => changes
+    :timed_out => return :silence
+    :canceled => return :nothing_known
+    :failed(_) | :malformed => {
+      @has_lost_events = true
+      return :nothing_known
+    }
+  }
+
+  for change in changes {
+    entry = Entry { watch_id: change.id, name: change.name }
+    match change.kind {
+      :created | :removed | :moved_away | :moved_here => if @is_moved.has(entry) {
+        @is_moved[entry] = true
+      }
+      :events_lost => @has_lost_events = true
+      :written | :closed_after_write | :metadata_changed | :watch_ended | :unreadable => {}
+    }
+  }
+
+  :events
+}
+
+// Reads events until it's canceled, so that a busy command doesn't overflow Linux's queue of them.
+pub fn FolderWatch.listen(edit self) {
+  while not @is_moved.is_empty() and @read_events() is :events {}
+  _ = tasks.sleep(forever)
+}
+
+// Reads events until none is left, and returns whether it got that far.
+fn FolderWatch.catch_up(edit self) -> Bool {
+  started = Clock.monotonic()
+  while Clock.monotonic() - started < max_catch_up {
+    // A read returns the events that are queued, if there are any, however short its limit is.
+    heard = tasks.limit_waits(100us, () => @read_events())
+    if heard is not :events { return heard is :silence }
+  }
+
+  false
+}
+
+// Returns the folders that may have been moved since `start`.
+pub fn FolderWatch.moved(edit self) -> Set<Text> {
+  if not @is_moved.is_empty() and not @catch_up() { @has_lost_events = true }
+
+  var moved = Set<Text>()
+  for path, folder in @folders {
+    was_seen = folder.entry is some(entry) and @is_moved[entry]
+    was_watched = folder.entry is not none and not @has_lost_events
+    if was_seen or (not was_watched and has_both_stamps_changed(path, folder)) { moved.add(path) }
+  }
+
+  moved
+}
+
+// A move changes both the folder's stamp and its parent's.
+fn has_both_stamps_changed(path: Str, folder: Folder) -> Bool {
+  stamp_at(path) != folder.own and stamp_at(parent_of(path)) != folder.parent
+}
