@@ -8,11 +8,15 @@
   that its path goes through, even if one is swapped and put back within the step. Three things
   leave no trace if they're undone before the step ends: a mount, a write through a shared memory
   map that was already dirty, and a folder's move by another machine on a network disk.
+- **Should any failure inside `$(…)` or `<(…)` fail the step?** Only a kill is taken to, so that
+  `echo "$(grep -c x a)"` and `cat <(diff a b)` still work. A program there that stops halfway with
+  an ordinary status, such as 1, isn't noticed.
 - **Does "byte for byte the same" cover a file's mode?** It's taken not to. A receipt holds only
   checksums, so a `chmod` between runs rebuilds nothing.
 
 ## Rules that must always hold
-1. A file that was cut short, by a kill or anything else, never looks up to date.
+1. A file that was cut short, by a kill or anything else, never looks up to date. README.md says
+   which failures a command can hide from this.
 2. A step whose command fails or is stopped leaves my old outputs as they were.
 3. A step with several outputs counts as finished only when all of them match its receipt.
 4. If an input changes while a step runs, the result is thrown away.
@@ -26,7 +30,9 @@
 - Making other files in an input's folders doesn't void a step, unless inotify can't watch them or
   loses events. Then it does if both a folder and its parent changed, since that looks like a swap.
 - Each `run` line has its own shell, with no standard input. It fails if it leaves a process running,
-  and that process is killed.
+  and that process is killed. If the line has `<(`, its processes first get 100 ms to end.
+- A status from 129 to 192 in a substitution counts as a kill, apart from SIGPIPE's 141. Seeing it
+  takes bash's ERR trap and descriptor 20, and the lock takes 19, so a command should leave those be.
 - A step's inputs are its commands' arguments, so their names have to fit Linux's limit on those.
 - Reordering a step's inputs or outputs runs it again, and so does renaming the step.
 - Inputs and outputs are regular files. An input may be behind a link. An output may not, and a

@@ -1,17 +1,46 @@
 // Runs one command of a step. This is the only module that starts programs.
 import exec
 import io
+import net
 
 pub data Failed { reason: Text }
+
+// Bash ignores how a substitution ended, so `cat <(generate)` succeeds though `generate` was killed
+// halfway. This goes before each line, and has a subshell report such an ending to descriptor 20.
+// A status of 128 + N stands for signal N. SIGPIPE, at 141, only means that no more was wanted.
+const report_kills =
+  "set -E; trap '(($? > 128 && $? <= 192 && $? != 141 && BASH_SUBSHELL)) && echo >&20' ERR; "
+
+// How long the line's other processes may outlast its shell. In `head -n 1 <(generate)`, the
+// subshell only ends once `generate` has found its pipe closed, which may be as the shell exits.
+fn time_to_follow(line: Str) -> Duration {
+  if line.contains("<(") { 100ms } else { 0s }
+}
+
+// Fails if anything was reported. The command's processes have ended, so this doesn't wait.
+fn expect_no_kills(reports: net.Conn) {
+  var report = List<u8>()
+  match Net.read(reports, edit report, 1) {
+    :closed => {}
+    :ok(_) => fail Failed { reason: "a part of its command was killed" }
+    :canceled | :timed_out | :malformed => fail Failed { reason: "the build was interrupted" }
+  }
+}
 
 // Runs `line`, and fails unless it succeeded and nothing that it started is still running.
 // `stage` is the staging folder's absolute path.
 pub fn run(line: Str, stage: Str, first_output: Str, inputs: [Text], lock: io.Lock) {
   claim if succeeds { last exec.run returned ran and ran.status is :exited(0) }
+  claim if succeeds { last Net.read returned :closed }
 
   shared_lock = match Exec.from_file(lock.file, 0) {
     :ok(conn) => conn
     :failed(reason) => fail Failed { reason: "its command couldn't be given the lock: {reason}" }
+  }
+
+  (reports, reporter) = match Exec.pipe() {
+    :ok(read_end, write_end) => (read_end, write_end)
+    :failed(reason) => fail Failed { reason: "its command couldn't be given a pipe: {reason}" }
   }
 
   options = exec.Start {
@@ -22,16 +51,16 @@ pub fn run(line: Str, stage: Str, first_output: Str, inputs: [Text], lock: io.Lo
       exec.Variable { name: "OUT", value: "{stage}/{first_output}" },
     ],
     // A process that's left behind could go on writing to an output, so it's killed.
-    group: :tree(0s),
+    group: :tree(time_to_follow(line)),
     // If this program is killed, the next build has to wait until the command's processes are gone,
     // or they could write into its staging folder. So they hold the lock too, at a number that's
     // above the ones that scripts redirect.
-    extra_fds: [shared_lock.id()],
+    extra_fds: [shared_lock.id(), reporter.id()],
     first_extra_fd: 19,
   }
 
   // Without pipefail, `generate | gzip` would succeed after `generate` was killed halfway.
-  var words: List<Text> = ["-euo", "pipefail", "-c", "--", line, "whole"]
+  var words: List<Text> = ["-euo", "pipefail", "-c", "--", report_kills + line, "whole"]
   words.extend(inputs)
   stop = exec.StopOptions { grace: 2s }
   ended = exec.run(exec.any_program("bash", words), options, stop: stop) catch e {
@@ -49,4 +78,7 @@ pub fn run(line: Str, stage: Str, first_output: Str, inputs: [Text], lock: io.Lo
     :killed(signal) => fail Failed { reason: "its command was killed by signal {signal}" }
     else => fail Failed { reason: "its command exited with {ended.code()}" }
   }
+
+  Net.close(reporter)
+  expect_no_kills(reports)
 }

@@ -32,6 +32,36 @@ fails_because 'echo half > "$OUT"; kill -9 $$' 'its command was killed by signal
 fails_because 'echo half > "$OUT"; (sleep 60; echo rest >> "$OUT") &' \
   'its command left a process running'
 fails_because 'echo half > "$OUT"; setsid sleep 60 &' 'its command left a process running'
+fails_because 'head -n 1 <(echo half; sleep 60) > "$OUT"' 'its command left a process running'
+
+# A program that's killed inside a substitution, where bash takes no notice.
+printf '#!/bin/sh\necho half\nkill -${1:-KILL} $$\n' > gen
+chmod +x gen
+for command in 'cat <(./gen)' 'cat <(./gen TERM | sort) <(echo more) | cat' 'echo "$(./gen HUP)"' \
+  'v=$(./gen; echo more); echo "$v"' 'f() { ./gen; echo more; }; export v=`f`; echo "$v"'; do
+  fails_because "$command > \"\$OUT\"" 'a part of its command was killed'
+done
+fails_because './gen > "$OUT"' 'its command exited with 137'
+
+succeeds_with() {
+  one_step "$1 > \"\$OUT\""
+  build 0
+  holds x "$2"
+}
+
+# An ordinary status, a closed pipe, and a kill that the command expects are left to bash's rules.
+succeeds_with 'echo "$(grep -c absent a)"' 0
+succeeds_with 'v=$(false; echo more); echo "$v"' more
+succeeds_with 'echo "$(yes | head -n 1)"' y
+succeeds_with 'head -n 1 <(yes)' y
+succeeds_with 'cat <(./gen || true)' half
+succeeds_with 'set +e; ./gen; echo more' more
+
+# Where rule 1 stops, as README.md says: bash tells nobody of these kills.
+succeeds_with './gen > part & wait; cat part' half
+succeeds_with 'sh -c "./gen; true"' half
+succeeds_with 'cat <(./gen && echo more)' half
+succeeds_with 'cat <(echo half; kill -KILL $BASHPID)' half
 
 # Only a regular file is an output.
 for make in 'ln -s "$PWD/a"' mkdir mkfifo; do

@@ -65,3 +65,11 @@ has_ended "$(cat stalled)"
 test -e cleaned
 test ! -e .whole/stage/s
 holds x 'one more'
+
+# A program gets its time to clear up, though the shell that started it ends at once.
+echo 'trap "sleep 0.2; touch slowly; exit" TERM; sleep 60 & echo $! > stalled; wait' > slow
+one_step 'sh slow'
+start_stalled
+kill -TERM "$runner"
+wait "$runner" || true
+test -e slowly
