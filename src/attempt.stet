@@ -12,7 +12,18 @@ import ./wholefile { Step }
 
 pub data NotWritten { output: Text }
 
+// Whether this is the checksum that was read from the output's place in the staging folder.
+spec fn was_staged(step: Step, made: Checksum) -> Bool {
+  any checksums.of_file(_, path) returned sha256 {
+    path == staging.path_of(step, made.path) and sha256 == made.sha256
+  }
+}
+
 fn read_staged(project: io.Folder, step: Step) -> List<Checksum> {
+  claim if succeeds {
+    every made in result { was_staged(step, made) }
+  }
+
   var staged = List<Checksum>()
   for output in step.outputs {
     path = staging.path_of(step, output)
@@ -55,6 +66,19 @@ pub fn run(
       and result.inputs == readings.map(reading => reading.checksum)
       and result.outputs.map(output => output.path) == step.outputs
   }
+
+  // Each output's checksum in it is that of the staged file, as read after the last command and
+  // before anything is installed.
+  claim before receipt_files.save(_, _, saved) {
+    every made in saved.outputs { was_staged(step, made) }
+  }
+
+  claim before shell.run(_, _, _, _, _) {
+    staging.prepare(_, step) returned _ and checksums.of_file never called
+  }
+
+  claim before checksums.of_file(_, _) { staging.install never called }
+  claim before staging.install(_, installed) { installed == step }
 
   staging.prepare(project, step)
   stage = "{io.real_path(".")}/{staging.folder_of(step)}"

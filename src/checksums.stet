@@ -16,7 +16,12 @@ pub fn of_open_file(file: io.File) -> Text {
 }
 
 // Reads a regular file inside the project, following no link.
-pub fn of_file(project: io.Folder, path: Str) -> Text { of_open_file(project.open(path)) }
+pub fn of_file(project: io.Folder, path: Str) -> Text {
+  claim before io.Folder.open(_, opened) { opened == path }
+  claim if succeeds { last of_open_file returned sha256 and sha256 == result }
+
+  of_open_file(project.open(path))
+}
 
 fn of_output(project: io.Folder, path: Str) -> Output {
   sha256 = of_file(project, path) catch io.Error { reason: :missing, .. } {

@@ -28,6 +28,15 @@ pub fn install(project: io.Folder, step: Step) {
     }
   }
 
+  // Nothing else is moved, and nothing until every staged output is on the disk.
+  claim before io.Folder.rename(_, from, to, _, _) {
+    step.outputs.has(to)
+      and from == path_of(step, to)
+      and any io.Folder.sync_all(_, synced) returned _ {
+        synced == step.outputs.map(output => path_of(step, output))
+      }
+  }
+
   // What's likely to fail, as on a full disk, is done before any old output is replaced.
   project.sync_all(step.outputs.map(output => path_of(step, output)))
   for output in step.outputs {
