@@ -56,6 +56,27 @@ pub fn run(
 
   claim before shell.run(_, _, _, _, _) { inputs.confirm never called }
 
+  // No command starts while a change could go unseen: every input's stamps have settled, and every
+  // folder on the way to one is being watched.
+  claim before shell.run(_, _, _, _, _) {
+    inputs.settle(readings) returned _
+      and any FolderWatch.start(_, watched) returned _ {
+        every reading in readings {
+          every folder in reading.folders { watched.has(folder) }
+        }
+      }
+  }
+
+  // The watch runs unbroken until the inputs have been confirmed, and has to find none of them
+  // moved.
+  claim FolderWatch.start.calls.size <= 1
+  claim before inputs.confirm(_) { FolderWatch.moved never called }
+  claim before staging.install(_, _) {
+    last FolderWatch.moved returned moved and every reading in readings {
+      every folder in reading.folders { not moved.has(folder) }
+    }
+  }
+
   // A receipt is saved only once all the outputs are in place, and it's the one that's returned.
   claim before receipt_files.save(_, _, _) { staging.install(_, step) returned _ }
   claim if succeeds { receipt_files.save(_, step, result) returned _ }

@@ -18,6 +18,24 @@ pub data Changed { path: Text }
 pub fn read(path: Str, earlier: read Reading?) -> Reading {
   claim if succeeds { result.checksum.path == path }
 
+  // It has all of the path's route, and then the stamp of the file that was opened.
+  claim if succeeds {
+    any routes.of(followed) returned route {
+      followed == path
+        and result.folders == route.folders
+        and last stamps.of returned opened
+        and result.stamps == route.links + [opened]
+    }
+  }
+
+  // The checksum is newly computed, unless every stamp is as it was in the earlier reading.
+  claim if succeeds {
+    checksums.of_open_file returned result.checksum.sha256
+      or (earlier is some(reading)
+        and reading.stamps == result.stamps
+        and reading.checksum.sha256 == result.checksum.sha256)
+  }
+
   {
     // The stamps come first, so that a later reading shows a write that's made during this one.
     route = routes.of(path)
@@ -36,7 +54,15 @@ pub fn read(path: Str, earlier: read Reading?) -> Reading {
 }
 
 // Waits until no edit could leave one of these readings as it is.
-pub fn settle(readings: [Reading]) { stamps.settle(readings.flat_map(reading => reading.stamps)) }
+pub fn settle(readings: [Reading]) {
+  claim any stamps.settle(settled) returned _ {
+    every reading in readings {
+      every stamp in reading.stamps { settled.has(stamp) }
+    }
+  }
+
+  stamps.settle(readings.flat_map(reading => reading.stamps))
+}
 
 // Reads all of an input again, and fails unless it's just as it was.
 pub fn confirm(before: Reading) {

@@ -11,6 +11,11 @@ pub fn of(found: unix.Metadata) -> Stamp {
   Stamp { device: found.device, inode: found.inode, changed: found.changed }
 }
 
+// Two files never share a stamp, and nor does one file at two change times.
+claim every a: unix.Metadata, b: unix.Metadata {
+  (of(a) == of(b)) == (a.device == b.device and a.inode == b.inode and a.changed == b.changed)
+}
+
 // How long it is until a write is sure to get a later time than `changed`. Linux's clock for files
 // ticks at least every 10 ms, but some file systems keep only whole or even seconds.
 fn time_to_next_tick(changed: FileTime, now: Moment) -> Duration {
