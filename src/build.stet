@@ -64,6 +64,21 @@ fn Build.bring_up_to_date(edit self, step: Step) -> Receipt {
       and (every at, path in step.outputs { read_outputs[at].path == path })
   }
 
+  // The decision is made on this step's own receipt, and on the checksums that were just read.
+  claim before receipt.causes(saved, _, read_inputs, read_outputs) {
+    receipt_files.load(_, step) returned saved
+      and checksums.of_outputs(_, step.outputs) returned read_outputs
+      and every input in read_inputs {
+        any inputs.read(_, _) returned reading { reading.checksum == input }
+      }
+  }
+
+  // What stands is that receipt, or the one that a run has just earned.
+  claim if succeeds {
+    attempt.run returned result
+      or (attempt.run never called and receipt_files.load(_, step) returned :found(result))
+  }
+
   claim before attempt.run(_, _, _, attempted, given) {
     attempted == step and given.map(reading => reading.checksum.path) == step.inputs
   }

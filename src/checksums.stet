@@ -33,6 +33,11 @@ fn of_output(project: io.Folder, path: Str) -> Output {
 
 pub fn of_outputs(project: io.Folder, paths: [Text]) -> List<Output> {
   claim if succeeds { result.map(output => output.path) == paths }
+  claim if succeeds {
+    every output in result {
+      if output.sha256 is some(sha256) { of_file(_, output.path) returned sha256 }
+    }
+  }
 
   var outputs = List<Output>()
   for path in paths { outputs.push(of_output(project, path)) }
