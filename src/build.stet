@@ -122,6 +122,16 @@ fn Build.bring_up_to_date(edit self, step: Step) -> Receipt {
 
 // Returns whether the step finished.
 fn Build.try_step(edit self, step: Step) -> Bool {
+  claim result == Build.bring_up_to_date(_, step) returned _
+
+  // Later steps are only told of outputs that a finished step's receipt has.
+  claim every path, sha256 in @finished {
+    (old @finished).get(path) == sha256
+      or any Build.bring_up_to_date(_, _) returned standing {
+        any made in standing.outputs { made.path == path and made.sha256 == sha256 }
+      }
+  }
+
   if @unfinished_maker(step) is some(maker) {
     report.problem("{step.name}: skipped, because step {maker} didn't finish")
     return false
@@ -146,9 +156,21 @@ fn Build.try_step(edit self, step: Step) -> Bool {
   true
 }
 
+fn is_interrupted() -> Bool { tasks.is_canceled() }
+
 // Returns whether every step finished. After a failure, it goes on with the steps that don't need
 // the one that failed.
 pub fn run(project: io.Folder, lock: io.Lock, plan: Plan) -> Bool {
+  claim if succeeds and result {
+    every step in plan.steps { Build.bring_up_to_date(_, step) returned _ }
+  }
+
+  claim if succeeds and not result {
+    Build.try_step returned false or is_interrupted returned true
+  }
+
+  claim before Build.try_step(_, step) { plan.steps.has(step) }
+
   receipt_files.make_durable(project)
   for name in staging.discard_leftovers(project) {
     report.progress("{name}: discarded what an interrupted build had staged")
@@ -156,7 +178,7 @@ pub fn run(project: io.Folder, lock: io.Lock, plan: Plan) -> Bool {
 
   var build = Build { project, lock, plan, watch: FolderWatch() }, all_finished = true
   for step in plan.steps {
-    if tasks.is_canceled() { return false }
+    if is_interrupted() { return false }
     if not build.try_step(step) { all_finished = false }
     staging.discard(project, step)
   }

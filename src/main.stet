@@ -47,6 +47,12 @@ fn take_turn(project: io.Folder) -> io.Lock {
 }
 
 fn run(options: Options) -> u8 {
+  // What's built is the plan for the Wholefile's steps and the goals that were asked for.
+  claim before plan.make(steps, goals) { wholefile.parse returned steps and goals == options.steps }
+  claim before build.run(_, _, given) {
+    take_turn returned _ and last plan.make returned made and identical(made, given)
+  }
+
   project = io.Folder.open_to_edit(".")
   lock = take_turn(project)
   planned = plan.make(wholefile.parse(io.read_text("Wholefile")), options.steps)
@@ -67,6 +73,9 @@ fn run_and_report(options: Options) -> u8 {
 }
 
 fn main() -> u8 {
+  // The exit code is 0 just when every planned step finished, unless it was only asked for help.
+  claim cli.report called or (result == 0) == build.run returned true
+
   options = cli.read<Options>("whole") catch e { return cli.report(e) }
 
   // Nothing depends on this cleanup. It gives the running command a moment to remove its own files.
