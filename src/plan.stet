@@ -45,6 +45,21 @@ fn find_makers(steps: [Step]) -> Map<Text, Text> {
 
 // Plans the steps named by `goals` and all that they need. With no goals, it plans every step.
 pub fn make(steps: [Step], goals: [Text]) -> Plan {
+  claim if succeeds and goals.is_empty() {
+    every step in steps { result.steps.has(step) }
+  }
+
+  claim if succeeds {
+    every step in result.steps { steps.has(step) }
+  }
+
+  // A name picks out one step, and so one receipt and one staging folder.
+  claim if succeeds {
+    every first in 0..steps.size {
+      every second in 0..first { steps[first].name != steps[second].name }
+    }
+  }
+
   var positions = Map<Text, Int>()
   for position, step in steps {
     if positions.has(step.name) { fail Problem.repeated_name(step.name) }
