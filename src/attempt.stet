@@ -114,7 +114,7 @@ pub fn run(
   for reading in readings { inputs.confirm(reading) }
 
   // This comes last, since a folder could be put back just before its input was confirmed.
-  moved = watch.moved()
+  moved = watch.moved(project, step)
   for reading in readings {
     if reading.folders.any(folder => moved.has(folder)) {
       fail inputs.Changed { path: reading.checksum.path }

@@ -3,10 +3,13 @@
 // A folder's stamp can't say, since it also changes whenever a file is made in it. So the folder's
 // parent is watched with inotify, and stamps only decide where that can't be relied on.
 import file_details
+import io
 import system
 import tasks
 import unix
+import ./staging
 import ./stamps { Stamp }
+import ./wholefile { Step }
 
 const max_catch_up = 2s
 
@@ -72,18 +75,15 @@ pub fn FolderWatch.start(edit self, paths: [Text]) {
   stamps.settle(deciding)
 }
 
-type Heard = events | silence | nothing_known
-
-// Waits for some events, and notes the moves among them.
-fn FolderWatch.read_events(edit self) -> Heard {
-  some(watcher) = @watcher else return :nothing_known
+// Waits for some events, and notes the moves among them. Returns none if the wait came to nothing.
+fn FolderWatch.read_events(edit self) -> List<unix.Change>? {
+  some(watcher) = @watcher else return none
   changes = match unix.Watch.read(watcher) {
     :ok(changes) => changes
-    :timed_out => return :silence
-    :canceled => return :nothing_known
+    :canceled | :timed_out => return none
     :failed(_) | :malformed => {
       @has_lost_events = true
-      return :nothing_known
+      return none
     }
   }
 
@@ -98,30 +98,36 @@ fn FolderWatch.read_events(edit self) -> Heard {
     }
   }
 
-  :events
+  changes
 }
 
 // Reads events until it's canceled, so that a busy command doesn't overflow Linux's queue of them.
 pub fn FolderWatch.listen(edit self) {
-  while not @is_moved.is_empty() and @read_events() is :events {}
+  while not @is_moved.is_empty() and @read_events() is not none {}
   _ = tasks.sleep(forever)
 }
 
-// Reads events until none is left, and returns whether it got that far.
-fn FolderWatch.catch_up(edit self) -> Bool {
-  started = Clock.monotonic()
-  while Clock.monotonic() - started < max_catch_up {
-    // A read returns the events that are queued, if there are any, however short its limit is.
-    heard = tasks.limit_waits(100us, () => @read_events())
-    if heard is not :events { return heard is :silence }
-  }
+// Reads every event so far, and returns whether it could. A read that times out doesn't show that
+// none is left. But they come in order, so this causes one more, and reads as far as that one.
+fn FolderWatch.catch_up(edit self, project: io.Folder, step: Step) -> Bool {
+  id = @add(staging.folder_of(step)) else return false
+  has_caught_up = tasks.limit_waits(max_catch_up, () => {
+    staging.leave_mark(project, step) catch _ { return false }
+    while @read_events() is some(changes) and not @has_lost_events {
+      if changes.any(change => change.id == id) { return true }
+    }
 
-  false
+    false
+  })
+
+  @remove(id)
+  has_caught_up
 }
 
-// Returns the folders that may have been moved since `start`.
-pub fn FolderWatch.moved(edit self) -> Set<Text> {
-  if not @is_moved.is_empty() and not @catch_up() { @has_lost_events = true }
+// Returns the folders that may have been moved since `start`. The step's staging folder has to
+// exist.
+pub fn FolderWatch.moved(edit self, project: io.Folder, step: Step) -> Set<Text> {
+  if not @is_moved.is_empty() and not @catch_up(project, step) { @has_lost_events = true }
 
   var moved = Set<Text>()
   for path, folder in @folders {

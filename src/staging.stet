@@ -18,6 +18,11 @@ pub fn prepare(project: io.Folder, step: Step) {
   }
 }
 
+// Makes an empty folder in the step's staging folder, by a name that no output can have.
+pub fn leave_mark(project: io.Folder, step: Step) {
+  prepare(project, Step { name: "{step.name}/{state_folder}", outputs: ["unused"] })
+}
+
 // Moves each output into place. Each move is atomic, but a kill can come between two of them.
 pub fn install(project: io.Folder, step: Step) {
   claim if succeeds {
