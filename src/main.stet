@@ -73,7 +73,7 @@ fn run_and_report(options: Options) -> u8 {
 }
 
 fn main() -> u8 {
-  // The exit code is 0 just when every planned step finished, unless it was only asked for help.
+  // The exit code is 0 just when the build reports that every planned step finished, or for --help.
   claim cli.report called or (result == 0) == build.run returned true
 
   options = cli.read<Options>("whole") catch e { return cli.report(e) }
