@@ -43,7 +43,8 @@ voids 'mv d kept; ln -s other d; cp "$1" "$OUT"; rm d; mv kept d' d/a
 
 # More events than Linux will queue don't void a step, nor hide a swap if they're lost.
 events=$(cat /proc/sys/fs/inotify/max_queued_events)
-flood="for ((n = 0; n < $events; n++)); do echo >&7; echo >&8; done 7> noise 8> more"
+pause='((n % 1000)) || sleep 0.05'  # So that the runner keeps up even on a busy machine.
+flood="for ((n = 0; n < $events; n++)); do echo >&7; echo >&8; $pause; done 7> noise 8> more"
 one_step "touch d/new; $flood; cp d/a \"\$OUT\"" d/a
 build 0
 holds x one
