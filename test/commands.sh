@@ -43,6 +43,11 @@ for command in 'cat <(./gen)' 'cat <(./gen TERM | sort) <(echo more) | cat' 'ech
 done
 fails_because './gen > "$OUT"' 'its command exited with 137'
 
+# The pipeline's own status is gunzip's 1, for an archive that was cut short.
+printf '#!/bin/sh\nseq 100000 | gzip | head -c 100000\nkill -KILL $$\n' > fetch
+chmod +x fetch
+fails_because 'cat <(./fetch | gunzip) > "$OUT"' 'a part of its command was killed'
+
 succeeds_with() {
   one_step "$1 > \"\$OUT\""
   build 0
