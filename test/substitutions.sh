@@ -1,0 +1,43 @@
+#!/bin/sh
+# Bash takes no notice of how a substitution ends. A step has to fail just when a program in one is
+# killed, wherever that program stands and however those around it end.
+set -e
+. "$(dirname "$0")/helpers.sh"
+
+touch a
+cat > end <<'END'
+#!/bin/sh
+# Reads all of its input, and then ends with the status or by the signal that it's given.
+cat
+case $1 in [0-9]*) exit "$1" ;; *) kill -"$1" $$ ;; esac
+END
+chmod +x end
+
+# Takes a command, which names KILL or TERM if any of its programs is killed.
+judge() {
+  echo old > x
+  one_step "$1; echo new > \"\$OUT\""
+  "$PROGRAM" > log 2>&1 && code=0 || code=$?
+  case $1 in
+    *KILL* | *TERM*) expected='1 old' ;;
+    *) expected='0 new' ;;
+  esac
+  [ "$code $(cat x)" = "$expected" ] || die "$1: expected '$expected', but got '$code $(cat x)'"
+}
+
+endings='0 1 255 PIPE KILL'
+for first in $endings; do
+  for second in $endings; do
+    for third in $endings; do judge "cat <(./end $first | ./end $second | ./end $third)"; done
+  done
+done
+
+for form in 'cat <(%s)' 'cat < <(%s)' 'echo "$(%s)"' 'v=`%s; true`' 'cat <<< "$(%s)"' \
+  'cat <(cd . && %s)' 'cat <( (%s) | ./end 2)' 'cat <(echo "$(%s)")' 'f() { %s; }; cat <(f) | cat'
+do
+  for ending in 1 TERM; do
+    for pipeline in "./end $ending" "./end $ending | ./end 1" "./end 1 | ./end $ending"; do
+      judge "$(printf "$form" "$pipeline")"
+    done
+  done
+done
