@@ -8,8 +8,11 @@ pub data Failed { reason: Text }
 // Bash ignores how a substitution ended, so `cat <(generate)` succeeds though `generate` was killed
 // halfway. This goes before each line, and has a subshell report such an ending to descriptor 20.
 // A status of 128 + N stands for signal N. SIGPIPE, at 141, only means that no more was wanted.
-const report_kills =
-  "set -E; trap '(($? > 128 && $? <= 192 && $? != 141 && BASH_SUBSHELL)) && echo >&20' ERR; "
+// A pipeline's own status is only its last failure's, so each of its programs' is looked at too.
+const report_kills = `_whole_report() { while (($#)); do `
+  + `if (($1 > 128 && $1 <= 192 && $1 != 141 && BASH_SUBSHELL)); then echo >&20; fi; `
+  + `shift; done; }; `
+  + `set -E; trap '_whole_report "$?" "${PIPESTATUS[@]}"' ERR; `
 
 // How long the line's other processes may outlast its shell. In `head -n 1 <(generate)`, the
 // subshell only ends once `generate` has found its pipe closed, which may be as the shell exits.
