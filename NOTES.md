@@ -32,7 +32,8 @@
 - Each `run` line has its own shell, with no standard input. It fails if it leaves a process running,
   and that process is killed. If the line has `<(`, its processes first get 100 ms to end.
 - A status from 129 to 192 in a substitution counts as a kill, apart from SIGPIPE's 141. Seeing it
-  takes bash's ERR trap and descriptor 20, and the lock takes 19, so a command should leave those be.
+  takes bash's ERR trap and descriptors 20 and 21, and the lock takes 19, so a command should leave
+  those be.
 - A step's inputs are its commands' arguments, so their names have to fit Linux's limit on those.
 - Reordering a step's inputs or outputs runs it again, and so does renaming the step.
 - Inputs and outputs are regular files. An input may be behind a link. An output may not, and a

@@ -9,9 +9,10 @@ pub data Failed { reason: Text }
 // halfway. This goes before each line, and has a subshell report such an ending to descriptor 20.
 // A status of 128 + N stands for signal N. SIGPIPE, at 141, only means that no more was wanted.
 // A pipeline's own status is only its last failure's, so each of its programs' is looked at too.
+// Descriptor 21 shows whether a report is waiting already, since more would fill the pipe.
 const report_kills = `_whole_report() { while (($#)); do `
-  + `if (($1 > 128 && $1 <= 192 && $1 != 141 && BASH_SUBSHELL)); then echo >&20; fi; `
-  + `shift; done; }; `
+  + `if (($1 > 128 && $1 <= 192 && $1 != 141 && BASH_SUBSHELL)); then `
+  + `read -t 0 -u 21 || echo >&20; fi; shift; done; }; `
   + `set -E; trap '_whole_report "$?" "${PIPESTATUS[@]}"' ERR; `
 
 // How long the line's other processes may outlast its shell. In `head -n 1 <(generate)`, the
@@ -58,7 +59,7 @@ pub fn run(line: Str, stage: Str, first_output: Str, inputs: [Text], lock: io.Lo
     // If this program is killed, the next build has to wait until the command's processes are gone,
     // or they could write into its staging folder. So they hold the lock too, at a number that's
     // above the ones that scripts redirect.
-    extra_fds: [shared_lock.id(), reporter.id()],
+    extra_fds: [shared_lock.id(), reporter.id(), reports.id()],
     first_extra_fd: 19,
   }
 
