@@ -31,3 +31,48 @@ one_step './put two; cp a "$OUT"; ./put one'
 build 1
 says "s: failed, because input a changed while it ran, which voids the result"
 holds x old
+
+# Wherever a write falls in a build, and however the file is named, a step that finishes has an
+# output that was made from what its input holds.
+ln -s a link
+mkdir inner
+for place in .:a .:link inner:../a; do
+  for before in one two; do
+    for during in one two; do
+      (
+        put="cd '$PWD' && ./put"
+        cd "${place%:*}"
+        cat > Wholefile <<END
+step first
+  in  ${place#*:}
+  out w
+  run cp "\$1" "\$OUT"
+step edit
+  out edited
+  run sh before; touch "\$OUT"
+step s
+  in  ${place#*:}
+  out x
+  run sh during; cp "\$1" "\$OUT"; sh after
+END
+        for hook in before during after; do : > $hook; done
+        sh -c "$put one"
+        build 0
+
+        sh -c "$put one"
+        rm edited
+        echo "$put $before" > before
+        if [ $during = $before ]; then
+          build 0
+          holds x $before
+        else
+          rm x
+          echo "$put $during" > during
+          cp before after
+          build 1
+          test ! -e x
+        fi
+      )
+    done
+  done
+done
