@@ -6,8 +6,9 @@
   So a `touch`, a `chmod` or a new hard link during the step voids it too.
 - **How far does "an input that changes" reach?** It covers the file, and every link and folder
   that its path goes through, even if one is swapped and put back within the step. Three things
-  leave no trace if they're undone before the step ends: a mount, a write through a shared memory
-  map that was already dirty, and a folder's move by another machine on a network disk.
+  leave no trace if they're undone before the step ends: a mount, a folder's move by another machine
+  on a network disk, and a write through a shared memory map of a file that's another user's or isn't
+  on a local disk, as on tmpfs.
 - **Should any failure inside `$(…)` or `<(…)` fail the step?** Only a kill is taken to, so that
   `echo "$(grep -c x a)"` and `cat <(diff a b)` still work. A program there that stops halfway with
   an ordinary status, such as 1, isn't noticed.
@@ -49,3 +50,4 @@
 - At Ctrl-C, SIGTERM or SIGHUP, the running command gets SIGTERM and two seconds to end.
 - A step whose input has only just changed starts up to 20 ms late, or 2 s on a file system with
   coarse times, so that a further edit can't share that change's time.
+- An input that some program has open for writing is synced to the disk before it's read.

@@ -13,6 +13,23 @@ pub data Reading { checksum: Checksum, stamps: List<Stamp>, folders: List<Text> 
 
 pub data Changed { path: Text }
 
+// This is none if Linux won't say, as for another user's file. It never says of a link.
+fn is_open_for_writing(path: Path) -> Bool? {
+  io.is_open_for_writing(path) else io.is_open_for_writing(system.any_path(io.real_path(path)))
+}
+
+// A write through a memory map only changes a file's stamp if its page was saved since the last
+// one. So if a program may have the file mapped, this saves its pages, once a new stamp would
+// differ.
+pub fn expose_mapped_writes(path: Str, file: io.File, taken: [Stamp]) {
+  claim never uses files except [files.read, io.File.sync]
+
+  if is_open_for_writing(system.any_path(path)) == true {
+    stamps.settle(taken)
+    file.sync()
+  }
+}
+
 // An input may be anywhere, as a compiler or a system header is, and may be behind a link. If its
 // stamps are those of an `earlier` reading, its bytes aren't read again.
 pub fn read(path: Str, earlier: read Reading?) -> Reading {
@@ -44,6 +61,7 @@ pub fn read(path: Str, earlier: read Reading?) -> Reading {
     sha256 = if earlier is some(reading) and reading.stamps == taken {
       reading.checksum.sha256
     } else {
+      expose_mapped_writes(path, file, taken)
       checksums.of_open_file(file)
     }
 

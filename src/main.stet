@@ -6,6 +6,7 @@ import io
 import sockets
 import ./attempt
 import ./build
+import ./inputs
 import ./plan
 import ./receipt_files
 import ./report
@@ -22,6 +23,7 @@ claim never uses files except [
   files.read,
   io.Folder.open_to_edit,
   io.Folder.lock,
+  inputs.expose_mapped_writes,
   shell.run,
   staging.prepare,
   staging.install,
