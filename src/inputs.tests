@@ -1,4 +1,5 @@
 import system { FakeDisk }
+import tasks
 
 with Fs, Disk, FileInfo, FileControl = FakeDisk.new()
 
@@ -12,4 +13,22 @@ test "an edit that shares the last one's change time is seen by the next step" {
   next = read("a", first)
   expect next.stamps == first.stamps
   expect next.checksum != first.checksum
+}
+
+type Pause = Int where 0 <= it <= 30
+type Event = write(u8) | wait(Pause) | next_step
+
+test "a reading that reuses an earlier one has the file's true checksum" (events: List<Event>) {
+  overwrite("one")
+  var latest: Reading? = none
+  for event in events {
+    match event {
+      :write(number) => overwrite("{number}")
+      :wait(ms) => _ = tasks.sleep(Duration.from_ms(ms))
+      :next_step => {
+        latest = read("a", latest)
+        expect latest?.checksum.sha256 == checksums.of_open_file(io.open("a"))
+      }
+    }
+  }
 }
