@@ -9,7 +9,12 @@ import ./stamps { Stamp }
 
 // The checksum alone would miss an edit that was undone after the command had read it. So a reading
 // also has the stamps of the file and of the links that lead to it, and the folders to watch.
-pub data Reading { checksum: Checksum, stamps: List<Stamp>, folders: List<Text> }
+pub data Reading {
+  checksum: Checksum,
+  stamps: List<Stamp>,
+  folders: List<Text>,
+  is_reusable: Bool,  // Whether any edit after this reading is sure to change its stamps.
+}
 
 pub data Changed { path: Text }
 
@@ -31,7 +36,7 @@ pub fn expose_mapped_writes(path: Str, file: io.File, taken: [Stamp]) {
 }
 
 // An input may be anywhere, as a compiler or a system header is, and may be behind a link. If its
-// stamps are those of an `earlier` reading, its bytes aren't read again.
+// stamps are those of a reusable `earlier` reading, its bytes aren't read again.
 pub fn read(path: Str, earlier: read Reading?) -> Reading {
   claim if succeeds { result.checksum.path == path }
 
@@ -45,27 +50,41 @@ pub fn read(path: Str, earlier: read Reading?) -> Reading {
     }
   }
 
-  // The checksum is newly computed, unless every stamp is as it was in the earlier reading.
+  // The checksum is newly computed, unless every stamp is as it was in a reusable reading.
   claim if succeeds {
     checksums.of_open_file returned result.checksum.sha256
       or (earlier is some(reading)
+        and reading.is_reusable
         and reading.stamps == result.stamps
         and reading.checksum.sha256 == result.checksum.sha256)
   }
+
+  // It's only reusable if its stamps had settled before its bytes were read.
+  claim if succeeds {
+    stamps.have_settled(result.stamps) returned result.is_reusable
+  }
+
+  claim before stamps.have_settled(_) { checksums.of_open_file never called }
 
   {
     // The stamps come first, so that a later reading shows a write that's made during this one.
     route = routes.of(path)
     file = file_details.open_regular_file(system.any_path(path))
     taken = route.links + [stamps.of(file_details.metadata_of(file))]
-    sha256 = if earlier is some(reading) and reading.stamps == taken {
+    is_reusable = stamps.have_settled(taken)
+    sha256 = if earlier is some(reading) and reading.is_reusable and reading.stamps == taken {
       reading.checksum.sha256
     } else {
       expose_mapped_writes(path, file, taken)
       checksums.of_open_file(file)
     }
 
-    Reading { checksum: Checksum { path, sha256 }, stamps: taken, folders: route.folders }
+    Reading {
+      checksum: Checksum { path, sha256 },
+      stamps: taken,
+      folders: route.folders,
+      is_reusable,
+    }
   } catch e {
     fail io.Error { ..e, path }  // Spelled as in the Wholefile.
   }
@@ -86,13 +105,19 @@ pub fn settle(readings: [Reading]) {
 pub fn confirm(before: Reading) {
   claim if succeeds {
     any read(name, earlier) returned again {
-      name == before.checksum.path and earlier is none and again == before
+      name == before.checksum.path
+        and earlier is none
+        and again.checksum == before.checksum
+        and again.stamps == before.stamps
+        and again.folders == before.folders
     }
   }
 
   path = before.checksum.path
   now = read(path, earlier: none) catch io.Error { reason: :missing, .. } { fail Changed { path } }
-  if now != before { fail Changed { path } }
+  if (now.checksum, now.stamps, now.folders) != (before.checksum, before.stamps, before.folders) {
+    fail Changed { path }
+  }
 }
 
 // Returns where an input really is, relative to the project, or none if that's outside it.

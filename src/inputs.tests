@@ -15,6 +15,13 @@ test "an edit that shares the last one's change time is seen by the next step" {
   expect next.checksum != first.checksum
 }
 
+test "a file that has been left alone isn't read twice" {
+  overwrite("one")
+  _ = tasks.sleep(3s)
+  marked = Reading { ..read("a", none), checksum: Checksum { path: "a", sha256: "from before" } }
+  expect read("a", marked) == marked
+}
+
 type Pause = Int where 0 <= it <= 30
 type Event = write(u8) | wait(Pause) | next_step
 

@@ -24,6 +24,12 @@ fn time_to_next_tick(changed: FileTime, now: Moment) -> Duration {
   if age < 0s { tick } else if age < tick { tick - age } else { 0s }
 }
 
+// Whether no edit from now on could leave one of these stamps as it is.
+pub fn have_settled(taken: [Stamp]) -> Bool {
+  now = Clock.now()
+  taken.all(stamp => time_to_next_tick(stamp.changed, now) == 0s)
+}
+
 // Waits until no edit could leave one of these stamps as it is.
 pub fn settle(taken: [Stamp]) {
   now = Clock.now()
