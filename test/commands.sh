@@ -68,6 +68,9 @@ succeeds_with 'head -n 1 <(yes)' y
 succeeds_with 'cat <(./gen || true)' half
 succeeds_with 'set +e; ./gen; echo more' more
 
+# A program in >(…) only sees its input end as the line's shell exits, and has work left to do.
+succeeds_with 'tee >(v=$(cat); sleep 0.3; echo "$v again" >> "$OUT") < a' "$(printf 'one\none again')"
+
 # Where rule 1 stops, as README.md says: bash tells nobody of these kills.
 succeeds_with './gen > part & wait; cat part' half
 succeeds_with 'sh -c "./gen; true"' half
