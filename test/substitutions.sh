@@ -41,3 +41,10 @@ do
     done
   done
 done
+
+# It makes no difference whether a substitution ends before the line's shell, or just after it.
+for form in 'tee >(%s) < a' 'cat a | tee >(%s) | cat' 'cat a 2> >(%s)' 'exec > >(%s)'; do
+  for ending in 0 1 KILL; do
+    for delay in 0 0.2; do judge "$(printf "$form" "cat; sleep $delay; ./end $ending")"; done
+  done
+done
