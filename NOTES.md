@@ -31,7 +31,8 @@
 - Making other files in an input's folders doesn't void a step, unless inotify can't watch them or
   loses events. Then it does if both a folder and its parent changed, since that looks like a swap.
 - Each `run` line has its own shell, with no standard input. It fails if it leaves a process running,
-  and that process is killed. If the line has `<(`, its processes first get 100 ms to end.
+  and that process is killed. If the line has `<(`, its processes first get 100 ms to end, and with
+  `>(` they get 10 s.
 - A status from 129 to 192 in a substitution counts as a kill, apart from SIGPIPE's 141. Seeing it
   takes bash's ERR trap and descriptors 20 and 21, and the lock takes 19, so a command should leave
   those be.

@@ -17,8 +17,9 @@ const report_kills = `_whole_report() { while (($#)); do `
 
 // How long the line's other processes may outlast its shell. In `head -n 1 <(generate)`, the
 // subshell only ends once `generate` has found its pipe closed, which may be as the shell exits.
+// In `tee >(sort)`, most of the work is still to do when the shell exits.
 fn time_to_follow(line: Str) -> Duration {
-  if line.contains("<(") { 100ms } else { 0s }
+  if line.contains(">(") { 10s } else if line.contains("<(") { 100ms } else { 0s }
 }
 
 // Fails if anything was reported. The command's processes have ended, so this doesn't wait.
