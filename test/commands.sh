@@ -77,6 +77,14 @@ succeeds_with 'sh -c "./gen; true"' half
 succeeds_with 'cat <(./gen && echo more)' half
 succeeds_with 'cat <(echo half; kill -KILL $BASHPID)' half
 
+# Under `ssh host whole`, a command's shell reads no startup file, just as it doesn't elsewhere.
+(
+  echo 'echo from bashrc' > .bashrc
+  export HOME="$PWD" SSH_CLIENT='127.0.0.1 1024 22' SHLVL=0
+  succeeds_with 'cat a' one
+  ! grep -v '^s: ' log || die "a startup file was read"
+)
+
 # Only a regular file is an output.
 for make in 'ln -s "$PWD/a"' mkdir mkfifo; do
   fails_because "$make \"\$OUT\"" "it didn't write the file \$STAGE/x"
