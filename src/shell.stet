@@ -65,7 +65,8 @@ pub fn run(line: Str, stage: Str, first_output: Str, inputs: [Text], lock: io.Lo
   }
 
   // Without pipefail, `generate | gzip` would succeed after `generate` was killed halfway.
-  var words: List<Text> = ["-euo", "pipefail", "-c", "--", report_kills + line, "whole"]
+  // Without --norc, bash would read the user's startup files if the build was started by ssh.
+  var words: List<Text> = ["--norc", "-euo", "pipefail", "-c", "--", report_kills + line, "whole"]
   words.extend(inputs)
   stop = exec.StopOptions { grace: 2s }
   ended = exec.run(exec.any_program("bash", words), options, stop: stop) catch e {
