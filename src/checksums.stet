@@ -39,6 +39,15 @@ pub fn of_outputs(project: io.Folder, paths: [Text]) -> List<Output> {
     }
   }
 
+  // An output is only called missing if it is, and not if it just couldn't be read.
+  claim if succeeds {
+    every output in result {
+      if output.sha256 is none {
+        of_file(_, output.path) failed io.Error { reason: :missing, .. }
+      }
+    }
+  }
+
   var outputs = List<Output>()
   for path in paths { outputs.push(of_output(project, path)) }
   outputs

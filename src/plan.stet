@@ -26,6 +26,12 @@ pub fn Problem.message(self) -> Text {
 }
 
 fn find_makers(steps: [Step]) -> Map<Text, Text> {
+  claim if succeeds {
+    every step in steps {
+      every path in step.outputs { result.has(path) }
+    }
+  }
+
   var makers = Map<Text, Text>()
   for step in steps {
     for path in step.outputs {
@@ -51,6 +57,13 @@ pub fn make(steps: [Step], goals: [Text]) -> Plan {
 
   claim if succeeds {
     every step in result.steps { steps.has(step) }
+  }
+
+  // No output is mistaken for a source, even if its step is left out.
+  claim if succeeds {
+    every step in steps {
+      every path in step.outputs { result.makers.has(path) }
+    }
   }
 
   // A name picks out one step, and so one receipt and one staging folder.
