@@ -85,6 +85,13 @@ succeeds_with 'cat <(echo half; kill -KILL $BASHPID)' half
   ! grep -v '^s: ' log || die "a startup file was read"
 )
 
+# Bash does read the file that BASH_ENV names, which may turn its options off.
+(
+  echo 'set +o pipefail' > setup
+  export BASH_ENV="$PWD/setup"
+  fails_because './gen | cat > "$OUT"' 'its command exited with 137'
+)
+
 # Only a regular file is an output.
 for make in 'ln -s "$PWD/a"' mkdir mkfifo; do
   fails_because "$make \"\$OUT\"" "it didn't write the file \$STAGE/x"
