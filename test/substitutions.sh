@@ -48,3 +48,14 @@ for form in 'tee >(%s) < a' 'cat a | tee >(%s) | cat' 'cat a 2> >(%s)' 'exec > >
     for delay in 0 0.2; do judge "$(printf "$form" "cat; sleep $delay; ./end $ending")"; done
   done
 done
+
+# Whichever option the caller's BASH_ENV file turns off, a line is judged the same.
+for option in $(bash -c 'compgen -A setopt'); do
+  (
+    echo "set +o $option" > setup
+    export BASH_ENV="$PWD/setup"
+    for ending in 0 KILL; do
+      for form in '%s' '%s | cat' 'cat <(%s | cat)'; do judge "$(printf "$form" "./end $ending")"; done
+    done
+  )
+done
