@@ -4,7 +4,7 @@ stet 55 sha384:26ddffcae810c9e652173bd82c143449b901fbec22662ef3d37be99e9c436ea6b
 limits src/main.stet
   may read anything
   may edit .
-  may run bash --norc -euo pipefail -c *
+  may run bash --norc -c *
   only src/shell may use programs
   only src/shell may use exec.any_program
   only src/folder_watch, src/inputs, src/routes may use system.any_path

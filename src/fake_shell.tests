@@ -47,6 +47,6 @@ fn interpret(line: Str, inputs: [Text]) -> u8 {
 
 pub fn run(_program: Str) -> u8 {
   words: List<Text> = Env.args().map(word => "{word}")
-  line = words[5].cut_text(" ERR; ").1 else panic("every line follows a trap")
-  interpret(line, words[7..]) catch _ { 1 }
+  line = words[3].cut_text(" ERR; ").1 else panic("every line follows a trap")
+  interpret(line, words[5..]) catch _ { 1 }
 }

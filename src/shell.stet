@@ -5,6 +5,10 @@ import net
 
 pub data Failed { reason: Text }
 
+// Without pipefail, `generate | gzip` would succeed after `generate` was killed halfway. This goes
+// before each line, since the file that BASH_ENV names could undo a flag of bash's.
+const stop_at_failure = "set -euo pipefail; "
+
 // Bash ignores how a substitution ended, so `cat <(generate)` succeeds though `generate` was killed
 // halfway. This goes before each line, and has a subshell report such an ending to descriptor 20.
 // A status of 128 + N stands for signal N. SIGPIPE, at 141, only means that no more was wanted.
@@ -64,9 +68,8 @@ pub fn run(line: Str, stage: Str, first_output: Str, inputs: [Text], lock: io.Lo
     first_extra_fd: 19,
   }
 
-  // Without pipefail, `generate | gzip` would succeed after `generate` was killed halfway.
   // Without --norc, bash would read the user's startup files if the build was started by ssh.
-  var words: List<Text> = ["--norc", "-euo", "pipefail", "-c", "--", report_kills + line, "whole"]
+  var words: List<Text> = ["--norc", "-c", "--", stop_at_failure + report_kills + line, "whole"]
   words.extend(inputs)
   stop = exec.StopOptions { grace: 2s }
   ended = exec.run(exec.any_program("bash", words), options, stop: stop) catch e {
