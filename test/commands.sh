@@ -48,6 +48,9 @@ printf '#!/bin/sh\nseq 100000 | gzip | head -c 100000\nkill -KILL $$\n' > fetch
 chmod +x fetch
 fails_because 'cat <(./fetch | gunzip) > "$OUT"' 'a part of its command was killed'
 
+# A line that silences echo doesn't silence the report of a kill.
+fails_because 'echo() { :; }; cat <(./gen) > "$OUT"' 'a part of its command was killed'
+
 # More kills than a pipe has room to report. A status stands in for each, since that's quicker.
 one_step 'f() { return 139; }; v=$(for n in {1..70000}; do f; done; true); echo half > "$OUT"'
 timeout 60 "$PROGRAM" > log 2>&1 || true
