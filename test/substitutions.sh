@@ -59,3 +59,13 @@ for option in $(bash -c 'compgen -A setopt'); do
     done
   )
 done
+
+# Nor does a function with a builtin's name hide a kill. The runner has to rely on `builtin` itself.
+for name in $(bash -c 'compgen -b -X builtin'); do
+  (
+    echo "function $name { ((1)); }" > setup
+    export BASH_ENV="$PWD/setup"
+    judge 'cat <(./end KILL | cat)'
+    says 's: failed, because a part of its command was killed'
+  )
+done
