@@ -7,17 +7,18 @@ pub data Failed { reason: Text }
 
 // Without pipefail, `generate | gzip` would succeed after `generate` was killed halfway. This goes
 // before each line, since the file that BASH_ENV names could undo a flag of bash's.
-const stop_at_failure = "set -euo pipefail; "
+const stop_at_failure = "builtin set -euo pipefail; "
 
 // Bash ignores how a substitution ended, so `cat <(generate)` succeeds though `generate` was killed
 // halfway. This goes before each line, and has a subshell report such an ending to descriptor 20.
 // A status of 128 + N stands for signal N. SIGPIPE, at 141, only means that no more was wanted.
 // A pipeline's own status is only its last failure's, so each of its programs' is looked at too.
 // Descriptor 21 shows whether a report is waiting already, since more would fill the pipe.
+// The line or its caller may have a function named like a builtin, such as `echo`.
 const report_kills = `_whole_report() { while (($#)); do `
   + `if (($1 > 128 && $1 <= 192 && $1 != 141 && BASH_SUBSHELL)); then `
-  + `read -t 0 -u 21 || echo >&20; fi; shift; done; }; `
-  + `set -E; trap '_whole_report "$?" "${PIPESTATUS[@]}"' ERR; `
+  + `builtin read -t 0 -u 21 || builtin echo >&20; fi; builtin shift; done; }; `
+  + `builtin set -E; builtin trap '_whole_report "$?" "${PIPESTATUS[@]}"' ERR; `
 
 // How long the line's other processes may outlast its shell. In `head -n 1 <(generate)`, the
 // subshell only ends once `generate` has found its pipe closed, which may be as the shell exits.
