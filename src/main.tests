@@ -373,6 +373,14 @@ test "no step runs on an output under another name" with scenarios {
   })
 }
 
+test "no step runs on a link that's in an output's place" with scenarios {
+  with_project(() => {
+    write_file("Wholefile", one_step("join x") + "step user\nin ./x\nout y\nrun join y")
+    main_host().run_function(() => file_details.make_symlink("b", "x"))
+    expect run_command("user").exit_code == 1 and read_file("y") is none
+  })
+}
+
 test "what an interrupted build staged is never installed" with scenarios {
   with_project(() => {
     write_file("Wholefile", one_step("join other"))
