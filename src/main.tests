@@ -381,6 +381,29 @@ test "no step runs on a link that's in an output's place" with scenarios {
   })
 }
 
+test "an input is refused just when its path comes to an output, wherever that leads"
+    with scenarios {
+  (link, target): (Path, Path) = each(("out/x", "../d/x"), ("out/x", "/here/d/x"), ("out", "d"))
+  name = each("./out/x", "out/.//x", "d/../out/x", "/here/out/x", "../here/out/x", "far", "d/x")
+  with_project(() => {
+    write_file("Wholefile", "step s\nout out/x\nrun fail\nstep user\nin {name}\nout y\nrun join y")
+    write_file("d/x", "source")
+    main_host().run_function(() => {
+      if "{link}" != "out" { io.make_folders("out") }
+      file_details.make_symlink(target, link)
+      file_details.make_symlink("out/x", "far")
+    })
+
+    ran = run_command("user")
+    if name == "d/x" {
+      expect ran.exit_code == 0 and read_file("y") == "source"
+    } else {
+      expect ran.stderr.contains("input {name} is really the output out/x")
+      expect ran.exit_code == 1 and read_file("y") is none
+    }
+  })
+}
+
 test "what an interrupted build staged is never installed" with scenarios {
   with_project(() => {
     write_file("Wholefile", one_step("join other"))
