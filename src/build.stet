@@ -38,9 +38,11 @@ fn Build.unfinished_maker(self, step: Step) -> Text? {
 fn Build.check_origin(self, input: Checksum) {
   if @plan.makers.get(input.path) is some(maker) {
     if @finished.get(input.path) != input.sha256 { fail Untrusted.changed_since(input.path, maker) }
-  } else if inputs.place_in_project(input.path) is some(place) and @plan.makers.has(place) {
+  } else {
     // The plan goes by names, so it may not have put that output's step first.
-    fail Untrusted.alias(input.path, place)
+    for place in inputs.places_in_project(input.path) {
+      if @plan.makers.has(place) { fail Untrusted.alias(input.path, place) }
+    }
   }
 }
 

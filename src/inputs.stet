@@ -120,9 +120,10 @@ pub fn confirm(before: Reading) {
   }
 }
 
-// Returns where an input really is, relative to the project, or none if that's outside it.
-pub fn place_in_project(path: Str) -> Text? {
-  project = io.real_path(".")
-  real = io.real_path(system.any_path(path))
-  copy real.strip_prefix("{project.trim_suffix("/")}/")
+// Returns each path in the project that an input comes to, at a link or at its end.
+pub fn places_in_project(path: Str) -> List<Text> {
+  project = "{io.real_path(".").trim_suffix("/")}/"
+  routes.of(path).spellings.filter_map(spelling => {
+    copy (spelling.strip_prefix("./") else spelling.strip_prefix(project))
+  })
 }

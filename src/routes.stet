@@ -9,11 +9,23 @@ const max_links = 40  // Linux follows no more than this, so opening the path wi
 pub data Route {
   links: List<Stamp> = [],   // Every link that's followed, even one that only another link names.
   folders: List<Text> = [],  // Every folder that's entered, in order, as in ./d or /usr/lib.
+  // The whole path as it stands at each link, and at the file. If l leads to d, then l/a has ./l/a
+  // and ./d/a.
+  spellings: List<Text> = [],
 }
 
 fn names_last_first(path: Str) -> List<Text> {
   names: List<Text> = path.split('/').map(name => copy name)
   names.reversed()
+}
+
+fn followed_by(place: Str, ahead: [Text]) -> Text {
+  var path: Text = place
+  for name in reverse ahead {
+    if name is not "" | "." { path.add("/{name}") }
+  }
+
+  path
 }
 
 // If the path leads nowhere, this is its route as far as it goes.
@@ -34,6 +46,7 @@ pub fn of(path: Str) -> Route {
       else => {
         place = "{here}/{name}"
         found = file_details.metadata(system.any_path(place), follow: false) else break
+        if found.kind != :folder { route.spellings.push(followed_by(place, ahead)) }
         match found.kind {
           :folder => {
             route.folders.push(place)

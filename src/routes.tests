@@ -44,6 +44,16 @@ test "a route has every folder that's entered, named with no link" {
   expect of(path).folders == folders
 }
 
+test "a route has the path as it stands at each link, and at the file" {
+  (path, spellings): (Str, List<Text>) = each(
+    ("d/e/../a", ["./d/a"]),
+    ("far", ["./far", "./near", "./a"]),
+    ("/top/in/.//a", ["/top/in/a", "/here/deep/a", "/here/d/e/a"]),
+  )
+  make_tree()
+  expect of(path).spellings == spellings
+}
+
 test "a circle of links comes to an end" {
   make_tree()
   expect of("circle").links.size == 41
