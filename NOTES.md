@@ -9,9 +9,16 @@
   leave no trace if they're undone before the step ends: a mount, a folder's move by another machine
   on a network disk, and a write through a shared memory map of a file that's another user's or isn't
   on a local disk, as on tmpfs.
-- **Should any failure inside `$(…)` or `<(…)` fail the step?** Only a kill is taken to, so that
-  `echo "$(grep -c x a)"` and `cat <(diff a b)` still work. A program there that stops halfway with
-  an ordinary status, such as 1, isn't noticed.
+- **Should any failure inside `$(…)`, `<(…)` or `>(…)` fail the step?** Only a kill is taken to, so
+  that `echo "$(grep -c x a)"` and `cat <(diff a b)` still work. A program there that stops halfway
+  with an ordinary status isn't noticed. That includes a full disk, and a kill that `timeout` or
+  `xargs` turns into such a status.
+- **Should a kill fail the step even where the line lets a failure pass?** It's taken not to, as in
+  `gen && more; rest`, `cat <(gen) && more`, `gen & wait` or a script that goes on, so these can
+  install half an output. Seeing every kill would take tracing each process, and would fail commands
+  that stop their own helpers.
+- **Should a command be able to use the terminal?** It's taken not to, so one that asks for a
+  password there fails its step.
 - **Does "byte for byte the same" cover a file's mode?** It's taken not to. A receipt holds only
   checksums, so a `chmod` between runs rebuilds nothing.
 
@@ -35,7 +42,9 @@
   `>(` they get 10 s.
 - A status from 129 to 192 in a substitution counts as a kill, apart from SIGPIPE's 141. Seeing it
   takes bash's ERR trap and descriptors 20 and 21, and the lock takes 19, so a command should leave
-  those be.
+  those be, and have no function named `builtin`.
+- A line's shell reads the file that `BASH_ENV` names, before its options are set, and no other
+  startup file.
 - A step's inputs are its commands' arguments, so their names have to fit Linux's limit on those.
 - Reordering a step's inputs or outputs runs it again, and so does renaming the step.
 - Inputs and outputs are regular files. An input may be behind a link. An output may not, and a
