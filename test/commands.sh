@@ -33,6 +33,7 @@ fails_because 'echo half > "$OUT"; (sleep 60; echo rest >> "$OUT") &' \
   'its command left a process running'
 fails_because 'echo half > "$OUT"; setsid sleep 60 &' 'its command left a process running'
 fails_because 'head -n 1 <(echo half; sleep 60) > "$OUT"' 'its command left a process running'
+fails_because 'sleep 5 & exit 3' 'its command exited with 3'
 
 # A program that's killed inside a substitution, where bash takes no notice.
 printf '#!/bin/sh\necho half\nkill -${1:-KILL} $$\n' > gen
