@@ -1,0 +1,33 @@
+#!/bin/sh
+# However a line's shell fails, that's the reason that's given, whatever else is still running.
+set -e
+. "$(dirname "$0")/helpers.sh"
+
+touch a
+echo old > x
+
+# Takes how the line ends, and the reason that's true of that.
+is_blamed() {
+  for other in 'true & wait;' 'sleep 60 &' 'setsid sleep 60 &' ': <(sleep 60);'; do
+    one_step "echo half > \"\$OUT\"; $other echo \$! > other; $1"
+    build 1
+    says "s: failed, because $2"
+    holds x old
+    has_ended "$(cat other)" || die "$other $1: a process was left running"
+  done
+}
+
+for status in 1 3 126 127 137 255; do is_blamed "exit $status" "its command exited with $status"; done
+for signal in 9 10 15; do is_blamed "kill -$signal \$\$" "its command was killed by signal $signal"; done
+is_blamed 'false; true' 'its command exited with 1'
+is_blamed '(exit 4) | cat; wait $!' 'its command exited with 4'
+is_blamed 'no-such-program' 'its command exited with 127'
+
+# Only a shell that never started couldn't be run.
+env PATH=/nowhere "$PROGRAM" > log 2>&1 || true
+grep -q "because its command couldn't be run: " log || die "with no bash, got: $(cat log)"
+
+# `script` gives the build a terminal.
+one_step 'read answer < /dev/tty'
+script -qc '"$PROGRAM" > log 2>&1' /dev/null < /dev/null
+says "s: failed, because its command needed the terminal, which it can't use"
