@@ -37,6 +37,21 @@ fn expect_no_kills(reports: net.Conn) {
   }
 }
 
+fn failure(cause: exec.FailureCause) -> Failed {
+  Failed {
+    reason: match cause {
+      :exited(code) => "its command exited with {code}"
+      :killed(signal) => "its command was killed by signal {signal}"
+      :output_incomplete => "its command left a process running"
+      :needs_terminal => "its command needed the terminal, which it can't use"
+      :canceled => "the build was interrupted"
+      // A line has no time limit and its output isn't read, so only its start can end in these.
+      :file(_) | :not_runnable | :timed_out | :not_utf8 =>
+        "its command couldn't be run: \"bash\": {cause}"
+    },
+  }
+}
+
 // Runs `line`, and fails unless it succeeded and nothing that it started is still running.
 // `stage` is the staging folder's absolute path.
 pub fn run(line: Str, stage: Str, first_output: Str, inputs: [Text], lock: io.Lock) {
@@ -74,19 +89,13 @@ pub fn run(line: Str, stage: Str, first_output: Str, inputs: [Text], lock: io.Lo
   words.extend(inputs)
   stop = exec.StopOptions { grace: 2s }
   ended = exec.run(exec.any_program("bash", words), options, stop: stop) catch e {
-    fail Failed {
-      reason: match e.reason {
-        :output_incomplete => "its command left a process running"
-        :canceled => "the build was interrupted"
-        else => "its command couldn't be run: {e}"
-      },
-    }
+    fail failure(e.reason)
   }
 
   match ended.status {
     :exited(0) => {}
-    :killed(signal) => fail Failed { reason: "its command was killed by signal {signal}" }
-    else => fail Failed { reason: "its command exited with {ended.code()}" }
+    :killed(signal) => fail failure(:killed(signal))
+    else => fail failure(:exited(ended.code()))
   }
 
   Net.close(reporter)
