@@ -35,6 +35,12 @@ fails_because 'echo half > "$OUT"; setsid sleep 60 &' 'its command left a proces
 fails_because 'head -n 1 <(echo half; sleep 60) > "$OUT"' 'its command left a process running'
 fails_because 'sleep 5 & exit 3' 'its command exited with 3'
 
+# A job gets no time to end, though its line has a substitution or seems to.
+printf 'printf half\nsleep 0.5\nkill -9 $$\n' > gen.sh
+fails_because 'sh gen.sh > "$OUT" 2> >(grep -v warn >&2) &' 'its command left a process running'
+fails_because 'sh gen.sh > "$OUT" & echo "f<int>(1)" > /dev/null' \
+  'its command left a process running'
+
 # A program that's killed inside a substitution, where bash takes no notice.
 printf '#!/bin/sh\necho half\nkill -${1:-KILL} $$\n' > gen
 chmod +x gen
