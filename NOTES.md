@@ -13,7 +13,7 @@ None.
 6. A step whose receipt matches isn't run, so a rebuilt output with the same bytes triggers nothing.
 7. I'm told why each step runs, and the reason is true.
 8. A background job that's still running when its line ends never gets an output installed, and my
-   old outputs stay as they were.
+   old outputs stay as they were. README.md says which leftovers can't be told from a substitution.
 9. When a command fails, the reason that I'm given is true.
 10. An output that has lost or gained its executable bit since its receipt recorded it never looks up
     to date, and rebuilding it with the same bytes triggers no later step.
@@ -29,8 +29,13 @@ None.
 - Making other files in an input's folders doesn't void a step, unless inotify can't watch them or
   loses events. Then it does if both a folder and its parent changed, since that looks like a swap.
 - Each `run` line has its own shell, with no standard input. It fails if it leaves a process running,
-  and that process is killed. If the line has `<(`, its processes first get 100 ms to end, and with
-  `>(` they get 10 s.
+  and that process is killed. If its shell failed too, that's the reason that's given.
+- If a line has `<(`, its processes first get 100 ms to end, and with `>(` they get 10 s. Its shell's
+  own jobs, from `&` or `coproc`, get none, and if one is left, the rest are stopped with it.
+- Such a line runs under `eval`, and lists its jobs to descriptor 22, through functions or aliases
+  named `exit`, `exec`, `disown` and `kill`. It should leave those be, and may find aliases turned on.
+  If its shell dies with no listing, as of an unset variable, its jobs get that time too before
+  they're killed, and the step still fails.
 - A command can't use the terminal, so one that asks for a password there fails its step.
 - Only a kill counts inside `$(…)`, `<(…)` or `>(…)`, so `cat <(diff a b)` works. An ordinary status
   there isn't noticed, even for a full disk, or for a kill that `timeout` or `xargs` turns into one.

@@ -2,6 +2,10 @@
 import exec
 import io
 import net
+import tasks
+import unix
+import ./jobs { JobWatch }
+import ./listings
 
 pub data Failed { reason: Text }
 
@@ -15,16 +19,29 @@ const stop_at_failure = "builtin set -euo pipefail; "
 // A pipeline's own status is only its last failure's, so each of its programs' is looked at too.
 // Descriptor 21 shows whether a report is waiting already, since more would fill the pipe.
 // The line or its caller may have a function named like a builtin, such as `echo`.
-const report_kills = `_whole_report() { while (($#)); do `
+const define_reporter = `_whole_report() { while (($#)); do `
   + `if (($1 > 128 && $1 <= 192 && $1 != 141 && BASH_SUBSHELL)); then `
-  + `builtin read -t 0 -u 21 || builtin echo >&20; fi; builtin shift; done; }; `
-  + `builtin set -E; builtin trap '_whole_report "$?" "${PIPESTATUS[@]}"' ERR; `
+  + `builtin read -t 0 -u 21 || builtin echo >&20; fi; builtin shift; done; }; builtin set -E; `
+
+const report_kills = `_whole_report "$?" "${PIPESTATUS[@]}"`
 
 // How long the line's other processes may outlast its shell. In `head -n 1 <(generate)`, the
 // subshell only ends once `generate` has found its pipe closed, which may be as the shell exits.
 // In `tee >(sort)`, most of the work is still to do when the shell exits.
 fn time_to_follow(line: Str) -> Duration {
   if line.contains(">(") { 10s } else if line.contains("<(") { 100ms } else { 0s }
+}
+
+// A line's time to follow isn't for its jobs, so they're listed. If it has none, a job is killed
+// like any other leftover.
+fn script_for(line: Str) -> Text {
+  (on_error, body): (Text, Text) = if time_to_follow(line) > 0s {
+    ("{report_kills}; {listings.list_jobs("error")}", listings.around(line))
+  } else {
+    (report_kills, line)
+  }
+
+  "{stop_at_failure}{define_reporter}builtin trap '{on_error}' ERR; {body}"
 }
 
 // Fails if anything was reported. The command's processes have ended, so this doesn't wait.
@@ -52,6 +69,29 @@ fn failure(cause: exec.FailureCause) -> Failed {
   }
 }
 
+// Whatever this misses is stopped with the rest of the line's processes.
+fn kill(strays: jobs.Strays) {
+  for group in strays.groups { _ = unix.ProcessControl.signal_group(group, :kill) }
+  for job in strays.processes {
+    _ = unix.ProcessControl.signal_exact(job.pid, job.start_time, :kill)
+  }
+}
+
+fn expect_no_jobs(verdict: jobs.Verdict) {
+  match verdict {
+    :none_left => {}
+    :left => fail failure(:output_incomplete)
+    :unknown(reason) => fail Failed { reason: "its command's jobs couldn't be watched: {reason}" }
+  }
+}
+
+fn open_pipe() -> (net.Conn, net.Conn) {
+  match Exec.pipe() {
+    :ok(read_end, write_end) => (read_end, write_end)
+    :failed(reason) => fail Failed { reason: "its command couldn't be given a pipe: {reason}" }
+  }
+}
+
 // Runs `line`, and fails unless it succeeded and nothing that it started is still running.
 // `stage` is the staging folder's absolute path.
 pub fn run(line: Str, stage: Str, first_output: Str, inputs: [Text], lock: io.Lock) {
@@ -63,11 +103,8 @@ pub fn run(line: Str, stage: Str, first_output: Str, inputs: [Text], lock: io.Lo
     :failed(reason) => fail Failed { reason: "its command couldn't be given the lock: {reason}" }
   }
 
-  (reports, reporter) = match Exec.pipe() {
-    :ok(read_end, write_end) => (read_end, write_end)
-    :failed(reason) => fail Failed { reason: "its command couldn't be given a pipe: {reason}" }
-  }
-
+  (reports, reporter) = open_pipe()
+  (listed, lister) = open_pipe()
   options = exec.Start {
     output: :inherit,
     error: :inherit,
@@ -80,15 +117,29 @@ pub fn run(line: Str, stage: Str, first_output: Str, inputs: [Text], lock: io.Lo
     // If this program is killed, the next build has to wait until the command's processes are gone,
     // or they could write into its staging folder. So they hold the lock too, at a number that's
     // above the ones that scripts redirect.
-    extra_fds: [shared_lock.id(), reporter.id(), reports.id()],
+    extra_fds: [shared_lock.id(), reporter.id(), reports.id(), lister.id()],
     first_extra_fd: 19,
   }
 
   // Without --norc, bash would read the user's startup files if the build was started by ssh.
-  var words: List<Text> = ["--norc", "-c", "--", stop_at_failure + report_kills + line, "whole"]
+  var words: List<Text> = ["--norc", "-c", "--", script_for(line), "whole"]
   words.extend(inputs)
   stop = exec.StopOptions { grace: 2s }
-  ended = exec.run(exec.any_program("bash", words), options, stop: stop) catch e {
+  var watch = JobWatch(listed)
+  ended = tasks.cancel_when_with(
+    edit watch,
+    () => exec.run(exec.any_program("bash", words), options, stop: stop),
+    (edit watching) => kill(watching.wait_for_strays()),
+  ) catch e {
+    if e.reason is :canceled and not tasks.is_canceled() {
+      // The watch stopped the run. If the shell had failed by then, that's the reason to give.
+      match (watch.verdict, e.result.stop_result) {
+        (:left, some(:exited(code))) if code != 0 => fail failure(:exited(code))
+        (:left, some(:killed(signal))) => fail failure(:killed(signal))
+        else => expect_no_jobs(watch.verdict)
+      }
+    }
+
     fail failure(e.reason)
   }
 
@@ -98,6 +149,7 @@ pub fn run(line: Str, stage: Str, first_output: Str, inputs: [Text], lock: io.Lo
     else => fail failure(:exited(ended.code()))
   }
 
+  expect_no_jobs(watch.verdict)
   Net.close(reporter)
   expect_no_kills(reports)
 }

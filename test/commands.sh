@@ -80,12 +80,17 @@ succeeds_with 'set +e; ./gen; echo more' more
 
 # A program in >(…) only sees its input end as the line's shell exits, and has work left to do.
 succeeds_with 'tee >(v=$(cat); sleep 0.3; echo "$v again" >> "$OUT") < a' "$(printf 'one\none again')"
+printf 'step s\nin a\nout x y\nrun %s\n' \
+  'cp a "$OUT" & wait $!; tee >(sleep 0.5; cat > "$STAGE/y") < a > /dev/null' > Wholefile
+build 0
+holds y one
 
 # Where rule 1 stops, as README.md says: bash tells nobody of these kills.
 succeeds_with './gen > part & wait; cat part' half
 succeeds_with 'sh -c "./gen; true"' half
 succeeds_with 'cat <(./gen && echo more)' half
 succeeds_with 'cat <(echo half; kill -KILL $BASHPID)' half
+succeeds_with ': >(:); (sh gen.sh &)' half
 
 # Under `ssh host whole`, a command's shell reads no startup file, just as it doesn't elsewhere.
 (

@@ -8,7 +8,9 @@ echo old > x
 
 # Takes how the line ends, and the reason that's true of that.
 is_blamed() {
-  for other in 'true & wait;' 'sleep 60 &' 'setsid sleep 60 &' ': <(sleep 60);'; do
+  for other in 'true & wait;' 'sleep 60 &' 'setsid sleep 60 &' ': <(sleep 60);' \
+    ': >(sleep 0.05);' ': >(sleep 60); sleep 60 &'
+  do
     one_step "echo half > \"\$OUT\"; $other echo \$! > other; $1"
     build 1
     says "s: failed, because $2"
@@ -21,6 +23,8 @@ for status in 1 3 126 127 137 255; do is_blamed "exit $status" "its command exit
 for signal in 9 10 15; do is_blamed "kill -$signal \$\$" "its command was killed by signal $signal"; done
 is_blamed 'false; true' 'its command exited with 1'
 is_blamed '(exit 4) | cat; wait $!' 'its command exited with 4'
+is_blamed '(exit 5) || exit' 'its command exited with 5'
+is_blamed 'set +e; (exit 6)' 'its command exited with 6'
 is_blamed 'no-such-program' 'its command exited with 127'
 
 # Only a shell that never started couldn't be run.
@@ -28,6 +32,16 @@ env PATH=/nowhere "$PROGRAM" > log 2>&1 || true
 grep -q "because its command couldn't be run: " log || die "with no bash, got: $(cat log)"
 
 # `script` gives the build a terminal.
-one_step 'read answer < /dev/tty'
-script -qc '"$PROGRAM" > log 2>&1' /dev/null < /dev/null
-says "s: failed, because its command needed the terminal, which it can't use"
+for other in '' ': >(:); sleep 60 &'; do
+  one_step "$other read answer < /dev/tty"
+  script -qc '"$PROGRAM" > log 2>&1' /dev/null < /dev/null
+  says "s: failed, because its command needed the terminal, which it can't use"
+done
+
+# A job that's running when the build is stopped wasn't left by its line.
+one_step ': >(:); sleep 60 & touch started; wait'
+"$PROGRAM" > log 2>&1 &
+eventually test -e started
+kill -TERM $!
+wait $! || true
+says 's: failed, because the build was interrupted'
