@@ -4,7 +4,7 @@ import tasks
 import ./checksums
 import ./folder_watch { FolderWatch }
 import ./inputs { Reading }
-import ./receipt { Checksum, Receipt }
+import ./receipt { Made, Receipt }
 import ./receipt_files
 import ./shell
 import ./staging
@@ -12,23 +12,26 @@ import ./wholefile { Step }
 
 pub data NotWritten { output: Text }
 
-// Whether this is the checksum that was read from the output's place in the staging folder.
-spec fn was_staged(step: Step, made: Checksum) -> Bool {
-  any checksums.of_file(_, path) returned sha256 {
-    path == staging.path_of(step, made.path) and sha256 == made.sha256
+// Whether this is what was read from the output's place in the staging folder.
+spec fn was_staged(step: Step, made: Made) -> Bool {
+  any checksums.of_file(_, path) returned found {
+    path == staging.path_of(step, made.path)
+      and found.sha256 == made.sha256
+      and made.is_executable == some(found.is_executable)
   }
 }
 
-fn read_staged(project: io.Folder, step: Step) -> List<Checksum> {
+fn read_staged(project: io.Folder, step: Step) -> List<Made> {
   claim if succeeds {
     every made in result { was_staged(step, made) }
   }
 
-  var staged = List<Checksum>()
+  var staged = List<Made>()
   for output in step.outputs {
     path = staging.path_of(step, output)
     if project.stat(path)?.kind != :file { fail NotWritten { output } }
-    staged.push(Checksum { path: output, sha256: checksums.of_file(project, path) })
+    found = checksums.of_file(project, path)
+    staged.push(Made { path: output, sha256: found.sha256, is_executable: found.is_executable })
   }
 
   staged
@@ -88,8 +91,8 @@ pub fn run(
       and result.outputs.map(output => output.path) == step.outputs
   }
 
-  // Each output's checksum in it is that of the staged file, as read after the last command and
-  // before anything is installed.
+  // Each output's checksum and executable bit in it are those of the staged file, as read after
+  // the last command and before anything is installed.
   claim before receipt_files.save(_, _, saved) {
     every made in saved.outputs { was_staged(step, made) }
   }

@@ -47,9 +47,10 @@ fn Build.check_origin(self, input: Checksum) {
 }
 
 fn list_outputs(earned: Receipt, saved: Saved) -> Text {
-  before = Set.of(if saved is :found(earlier) { earlier.outputs[..] } else { [] })
+  recorded = if saved is :found(earlier) { earlier.outputs[..] } else { [] }
+  before = Set.of(recorded.map(output => output.checksum()))
   names = earned.outputs.map(output => {
-    if before.has(output) { "{output.path} (same as before)" } else { output.path }
+    if before.has(output.checksum()) { "{output.path} (same as before)" } else { output.path }
   })
 
   names.join(", ")

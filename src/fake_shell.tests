@@ -4,9 +4,11 @@
 //     size OUTPUT    writes their total size there
 //     put PATH TEXT  writes to a file of the project, which a command shouldn't do
 //     time OUTPUT    writes the time there, in milliseconds
+//     mode OUTPUT N  sets the staged output's mode, in octal
 //     swap A B       exchanges two files, folders or links, by three renames
 //     sleep          waits for a second
 //     fail           exits with 3
+import file_details
 import io
 import system
 import tasks
@@ -35,6 +37,10 @@ fn interpret(line: Str, inputs: [Text]) -> u8 {
       ["size", output] => write_slowly("{stage}/{output}", "{joined(inputs).size}")
       ["put", path, text] => write_slowly(path, text)
       ["time", output] => write_slowly("{stage}/{output}", "{Clock.now().ms()}")
+      ["mode", output, digits] => file_details.chmod(
+        system.any_path("{stage}/{output}"),
+        digits.parse_digits(8) else panic("a mode is octal"),
+      )
       ["swap", first, second] => swap_names(first, second)
       ["sleep"] => _ = tasks.sleep(1s)
       ["fail"] => return 3

@@ -2,6 +2,7 @@
 import file_details
 import io
 import sim
+import system
 import tasks
 import server/scenarios {
   CommandResult, main_host, power_loss, read_file, remove_file, run_command, start_command, wait,
@@ -171,6 +172,75 @@ test "an output that's cut short or missing is made again" with scenarios {
       "last: up to date",
     ])
     expect read_file("out/joined") == "onetwo"
+  })
+}
+
+fn set_mode(path: Str, mode: Int) {
+  main_host().run_function(() => file_details.chmod(system.any_path(path), mode))
+}
+
+test "an output whose owner's executable bit flips is made again, and triggers nothing"
+    with scenarios {
+  made = each("644", "755", "655", "700")
+  (mode, is_executable) = each((0o400, false), (0o677, false), (0o500, true), (0o4777, true))
+  with_project(() => {
+    write_file("Wholefile", one_step("join x; mode x {made}") + "step t\nin x\nout y\nrun join y")
+    expect run_command("").exit_code == 0
+    set_mode("x", mode)
+    set_mode("a", mode)
+    if is_executable != made.starts_with("7") {
+      expect run_command("") == printed([
+        "s: running, because output x doesn't match its receipt",
+        "s: installed x (same as before)",
+        "t: up to date",
+      ])
+    }
+
+    expect run_command("") == printed(["s: up to date", "t: up to date"])
+  })
+}
+
+test "an output whose bytes and executable bit both differ is named once" with scenarios {
+  with_finished_build(() => {
+    write_file("last", "edited")
+    set_mode("last", 0o755)
+    expect run_command("").stdout.lines()[1]
+      == "last: running, because output last doesn't match its receipt"
+  })
+}
+
+test "an output that's made with the same bytes and another mode is the same as before"
+    with scenarios {
+  with_finished_build(() => {
+    write_file("Wholefile", pair_and_last + "; mode out/size 755")
+    expect run_command("") == printed([
+      "pair: running, because its commands changed",
+      "pair: installed out/joined (same as before), out/size (same as before)",
+      "last: up to date",
+    ])
+  })
+}
+
+test "a receipt with no executable bits goes by bytes alone, until its step runs" with scenarios {
+  with_project(() => {
+    sum = `"sha256":"98ea6e4f216f2fb4b69fff9b3a44842c38686ca685f3f55dc48c5d3fb1107be4"`
+    files = `"inputs":[{"path":"a",` + sum + `}],"outputs":[{"path":"x",` + sum + `}]`
+    write_file(".whole/receipts/s", `{"commands":["join x"],` + files + "}")
+    write_file("Wholefile", one_step("join x"))
+    for path in ["a", "x"] { write_file(path, "hi\n") }
+    for mode in [0o644, 0o755] {
+      set_mode("x", mode)
+      expect run_command("") == printed(["s: up to date"])
+    }
+
+    rebuilt = printed([
+      "s: running, because output x doesn't match its receipt",
+      "s: installed x (same as before)",
+    ])
+    write_file("x", "h")
+    expect run_command("") == rebuilt
+    set_mode("x", 0o755)
+    expect run_command("") == rebuilt
   })
 }
 

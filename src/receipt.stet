@@ -3,7 +3,12 @@ import json { Json }
 
 pub data Checksum { path: Text, sha256: Text }
 
-pub data Receipt { commands: List<Text>, inputs: List<Checksum>, outputs: List<Checksum> }
+// An output as its step finished it. Older receipts don't say whether its owner could execute it.
+pub data Made { path: Text, sha256: Text, is_executable: Bool? }
+
+pub fn Made.checksum(self) -> Checksum { Checksum { path: @path, sha256: @sha256 } }
+
+pub data Receipt { commands: List<Text>, inputs: List<Checksum>, outputs: List<Made> }
 
 pub Receipt is Json { is_saved = true }
 
@@ -11,7 +16,7 @@ pub Receipt is Json { is_saved = true }
 pub type Saved = absent | damaged | found(Receipt)
 
 // An output as it is now. It has no checksum if it's missing.
-pub data Output { path: Text, sha256: Text? }
+pub data Output { path: Text, sha256: Text?, is_executable: Bool }
 
 pub type Cause =
   | no_receipt
@@ -36,9 +41,15 @@ pub fn Cause.message(self) -> Text {
   }
 }
 
-spec fn all_match(recorded: [Checksum], outputs: [Output]) -> Bool {
+spec fn bit_has_flipped(made: Made, output: Output) -> Bool {
+  made.is_executable == some(not output.is_executable)
+}
+
+spec fn all_match(recorded: [Made], outputs: [Output]) -> Bool {
   recorded.size == outputs.size and every at in 0..outputs.size {
-    outputs[at].path == recorded[at].path and outputs[at].sha256 == recorded[at].sha256
+    outputs[at].path == recorded[at].path
+      and outputs[at].sha256 == recorded[at].sha256
+      and not bit_has_flipped(recorded[at], outputs[at])
   }
 }
 
@@ -66,7 +77,8 @@ spec fn is_true(
     :output_changed(path) => any at in 0..min(outputs.size, receipt.outputs.size) {
       outputs[at].path == path
         and receipt.outputs[at].path == path
-        and outputs[at].sha256 != receipt.outputs[at].sha256
+        and (outputs[at].sha256 != receipt.outputs[at].sha256
+          or bit_has_flipped(receipt.outputs[at], outputs[at]))
     }
   }
 }
@@ -82,14 +94,15 @@ fn input_causes(recorded: [Checksum], inputs: [Checksum]) -> List<Cause> {
   found
 }
 
-fn output_causes(recorded: [Checksum], outputs: [Output]) -> List<Cause> {
+fn output_causes(recorded: [Made], outputs: [Output]) -> List<Cause> {
   if recorded.size != outputs.size { return [:output_list_changed] }
   var found = List<Cause>()
   for at, output in outputs {
     if output.path != recorded[at].path { return [:output_list_changed] }
     if output.sha256 is none {
       found.push(:output_missing(output.path))
-    } else if output.sha256 != recorded[at].sha256 {
+    } else if output.sha256 != recorded[at].sha256
+        or (recorded[at].is_executable is some(was) and output.is_executable != was) {
       found.push(:output_changed(output.path))
     }
   }
@@ -120,6 +133,13 @@ pub fn causes(
       output.sha256 is some(sha256)
         and saved is :found(receipt)
         and any made in receipt.outputs { made.path == output.path and made.sha256 == sha256 }
+    }
+  }
+
+  // Nor does one that has lost or gained its executable bit since its receipt recorded it.
+  claim if result.is_empty() and saved is :found(receipt) {
+    every at, made in receipt.outputs {
+      if made.is_executable is some(was) { outputs[at].is_executable == was }
     }
   }
 

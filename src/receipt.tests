@@ -3,11 +3,17 @@ fn sum(path: Str, sha256: Str) -> Checksum { Checksum { path, sha256 } }
 const receipt = Receipt {
   commands: ["make"],
   inputs: [sum("a", "1"), sum("b", "2")],
-  outputs: [sum("x", "3"), sum("y", "4")],
+  outputs: [
+    Made { path: "x", sha256: "3", is_executable: true },
+    Made { path: "y", sha256: "4", is_executable: false },
+  ],
 }
 
 fn outputs(x: Text?, y: Text?) -> List<Output> {
-  [Output { path: "x", sha256: x }, Output { path: "y", sha256: y }]
+  [
+    Output { path: "x", sha256: x, is_executable: true },
+    Output { path: "y", sha256: y, is_executable: false },
+  ]
 }
 
 fn explain(commands: [Text], inputs: [Checksum], now: [Output]) -> Text {

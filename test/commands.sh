@@ -17,6 +17,27 @@ holds x "$(printf 'one\ntwo')"
 [ "$(sed -n 2p log)" = "from the command" ] || die "lines are out of order: $(cat log)"
 [ "$(deep/er/tool)" = ran ]
 
+# A program that has lost its executable bit is made again, and no other bit of a mode counts.
+printf '#!/bin/sh\necho hi\n' > tool.sh
+cat > Wholefile <<'END'
+step tool
+  in  tool.sh
+  out tool
+  run install -m 755 tool.sh "$OUT"
+step use
+  in  tool
+  out said
+  run ./tool > "$OUT"
+END
+build 0 use
+chmod 644 tool
+chmod 600 said
+build 0 use
+says "tool: running, because output tool doesn't match its receipt"
+says 'tool: installed tool (same as before)'
+says 'use: up to date'
+[ "$(./tool)" = hi ]
+
 # Each of these writes half an output.
 fails_because() {
   echo old > x
