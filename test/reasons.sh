@@ -27,6 +27,19 @@ is_blamed '(exit 5) || exit' 'its command exited with 5'
 is_blamed 'set +e; (exit 6)' 'its command exited with 6'
 is_blamed 'no-such-program' 'its command exited with 127'
 
+# On a busy machine, a shell may have ended before the runner has heard that it started.
+for n in $(seq 24); do
+  mkdir "busy$n"
+  (
+    cd "busy$n"
+    one_step ': >(:); sleep 60 & false' ../a
+    for _ in $(seq 40); do "$PROGRAM" 2>> ../reasons > /dev/null || true; done
+  ) &
+done
+wait
+sort -u reasons > distinct
+holds distinct 's: failed, because its command exited with 1'
+
 # Only a shell that never started couldn't be run.
 env PATH=/nowhere "$PROGRAM" > log 2>&1 || true
 grep -q "because its command couldn't be run: " log || die "with no bash, got: $(cat log)"
