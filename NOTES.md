@@ -31,7 +31,8 @@ None.
 - Each `run` line has its own shell, with no standard input. It fails if it leaves a process running,
   and that process is killed. If its shell failed too, that's the reason that's given.
 - If a line has `<(`, its processes first get 100 ms to end, and with `>(` they get 10 s. Its shell's
-  own jobs, from `&` or `coproc`, get none, and if one is left, the rest are stopped with it.
+  own jobs, from `&` or `coproc`, get none. If one is left, the rest are killed with it, though one
+  that's in neither the line's process group nor a job's still gets its time.
 - Such a line runs under `eval`, and lists its jobs to descriptor 22, through functions or aliases
   named `exit`, `exec`, `disown` and `kill`. It should leave those be, and may find aliases turned on.
   If its shell dies with no listing, as of an unset variable, its jobs get that time too before

@@ -101,8 +101,7 @@ fn JobWatch.listen_until_shell_ends(edit self) -> Bool {
   has_ended
 }
 
-// Runs beside the line, and returns once a job has outlived the shell, or that can't be known.
-// Otherwise it waits to be canceled, so that the line's substitutions have their time.
+// Waits for the shell to end, sets the verdict, and returns what's left of its jobs.
 pub fn JobWatch.wait_for_strays(edit self) -> Strays {
   var strays = Strays {}
   {
@@ -120,6 +119,5 @@ pub fn JobWatch.wait_for_strays(edit self) -> Strays {
     strays.groups = [@parents[0]] + strays.processes.map(job => job.pid)
   }
 
-  if @verdict is :none_left { _ = tasks.sleep(forever) }
   strays
 }

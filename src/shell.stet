@@ -69,12 +69,17 @@ fn failure(cause: exec.FailureCause) -> Failed {
   }
 }
 
-// Whatever this misses is stopped with the rest of the line's processes.
-fn kill(strays: jobs.Strays) {
+// Runs beside the line, and kills the jobs that outlive its shell.
+fn kill_strays(edit watch: JobWatch) {
+  strays = watch.wait_for_strays()
   for group in strays.groups { _ = unix.ProcessControl.signal_group(group, :kill) }
   for job in strays.processes {
     _ = unix.ProcessControl.signal_exact(job.pid, job.start_time, :kill)
   }
+
+  // Returning cancels the run, which may lose the shell's status. So that's only for a line that
+  // can't be watched.
+  if watch.verdict is not :unknown(_) { _ = tasks.sleep(forever) }
 }
 
 fn expect_no_jobs(verdict: jobs.Verdict) {
@@ -129,17 +134,9 @@ pub fn run(line: Str, stage: Str, first_output: Str, inputs: [Text], lock: io.Lo
   ended = tasks.cancel_when_with(
     edit watch,
     () => exec.run(exec.any_program("bash", words), options, stop: stop),
-    (edit watching) => kill(watching.wait_for_strays()),
+    (edit watching) => kill_strays(edit watching),
   ) catch e {
-    if e.reason is :canceled and not tasks.is_canceled() {
-      // The watch stopped the run. If the shell had failed by then, that's the reason to give.
-      match (watch.verdict, e.result.stop_result) {
-        (:left, some(:exited(code))) if code != 0 => fail failure(:exited(code))
-        (:left, some(:killed(signal))) => fail failure(:killed(signal))
-        else => expect_no_jobs(watch.verdict)
-      }
-    }
-
+    if e.reason is :canceled and watch.verdict is :unknown(_) { expect_no_jobs(watch.verdict) }
     fail failure(e.reason)
   }
 
