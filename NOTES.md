@@ -8,8 +8,10 @@ None.
    which failures a command can hide from this.
 2. A step whose command fails or is stopped leaves my old outputs as they were.
 3. A step with several outputs counts as finished only when all of them match its receipt.
-4. If an input changes while a step runs, the result is thrown away.
-5. No step runs on an output whose own step isn't finished.
+4. If an input changes while a step runs, the result is thrown away. That holds for a found input too,
+   even on the run that first finds it.
+5. No step runs on a declared output whose own step isn't finished, and nothing that was made from an
+   unfinished step's output is installed, whether that input was declared or found.
 6. A step whose receipt matches isn't run, so a rebuilt output with the same bytes triggers nothing.
 7. I'm told why each step runs, and the reason is true.
 8. A background job that's still running when its line ends never gets an output installed, and my
@@ -17,6 +19,8 @@ None.
 9. When a command fails, the reason that I'm given is true.
 10. An output that has lost or gained its executable bit since its receipt recorded it never looks up
     to date, and rebuilding it with the same bytes triggers no later step.
+11. A step is never up to date if a file that its last finished run listed is gone, or has other bytes
+    than that run read.
 
 ## Other rules
 - Steps run one at a time. After a failure, those that don't need the failed step still run.
@@ -66,3 +70,14 @@ None.
 - A step whose input has only just changed starts up to 20 ms late, or 2 s on a file system with
   coarse times, so that a further edit can't share that change's time.
 - An input that some program has open for writing is synced to the disk before it's read.
+- In `$DEPS`, a continued line is joined by a blank and has its first line's number. A comment may be
+  indented or continued, a rule may have no target, and a carriage return is part of a name.
+- A folder or a link in the place of `$DEPS` counts as not writing it. An empty list is fine.
+- A listed path is in the staging folder if it ends up there, even if the file is gone. One that only
+  passes through, by a link or `..`, is a found input, and is spelled as it stands once it has left.
+- A found input that I'm no longer allowed to read is a cause too: `input PATH can't be read`.
+- A recorded input that the new run doesn't list may change during that run. One that's listed and
+  then removed "isn't a file", unless it's declared too.
+- A found input counts as an output if it's a hard link to one, or if that output is missing or is
+  the step's own. A declared input that's a hard link to an output counts as a source.
+- When `deps` is removed, what the receipt recorded still gives its causes.
