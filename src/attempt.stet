@@ -3,6 +3,7 @@ import io
 import tasks
 import ./checksums
 import ./folder_watch { FolderWatch }
+import ./found_inputs
 import ./inputs { Reading }
 import ./receipt { Made, Receipt }
 import ./receipt_files
@@ -57,11 +58,11 @@ pub fn run(
     every reading in readings { inputs.confirm(reading) returned _ }
   }
 
-  claim before shell.run(_, _, _, _, _) { inputs.confirm never called }
+  claim before shell.run(_, _, _, _) { inputs.confirm never called }
 
   // No command starts while a change could go unseen: every input's stamps have settled, and every
   // folder on the way to one is being watched.
-  claim before shell.run(_, _, _, _, _) {
+  claim before shell.run(_, _, _, _) {
     inputs.settle(readings) returned _
       and any FolderWatch.start(_, watched) returned _ {
         every reading in readings {
@@ -97,7 +98,7 @@ pub fn run(
     every made in saved.outputs { was_staged(step, made) }
   }
 
-  claim before shell.run(_, _, _, _, _) {
+  claim before shell.run(_, _, _, _) {
     staging.prepare(_, step) returned _ and checksums.of_file never called
   }
 
@@ -105,16 +106,17 @@ pub fn run(
   claim before staging.install(_, installed) { installed == step }
 
   staging.prepare(project, step)
-  stage = "{io.real_path(".")}/{staging.folder_of(step)}"
+  root = io.real_path(".")
   watch.start(readings.flat_map(reading => reading.folders))
   inputs.settle(readings)
   tasks.cancel_when_with(
     edit watch,
-    () => for line in step.commands { shell.run(line, stage, step.outputs[0], step.inputs, lock) },
+    () => for line in step.commands { shell.run(line, root, step, lock) },
     (edit listening) => listening.listen(),
   )
   outputs = read_staged(project, step)
   for reading in readings { inputs.confirm(reading) }
+  if step.has_deps { _ = found_inputs.read_list(project, step) }
 
   // This comes last, since a folder could be put back just before its input was confirmed.
   moved = watch.moved(project, step)

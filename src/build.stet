@@ -4,6 +4,7 @@ import tasks
 import ./attempt
 import ./checksums
 import ./folder_watch { FolderWatch }
+import ./found_inputs
 import ./inputs { Reading }
 import ./plan { Plan }
 import ./receipt { Checksum, Receipt, Saved }
@@ -146,6 +147,7 @@ fn Build.try_step(edit self, step: Step) -> Bool {
       shell.Failed(failed) => failed.reason
       inputs.Changed(changed) => "input {changed.path} changed while it ran, which voids the result"
       attempt.NotWritten(missing) => "it didn't write the file $STAGE/{missing.output}"
+      found_inputs.Refusal(refusal) => refusal.message()
       Untrusted(:changed_since(path, maker)) => "input {path} changed after step {maker} finished"
       Untrusted(:alias(path, output)) =>
         "input {path} is really the output {output}, and has to be named that way"

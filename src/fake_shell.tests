@@ -6,6 +6,8 @@
 //     time OUTPUT    writes the time there, in milliseconds
 //     mode OUTPUT N  sets the staged output's mode, in octal
 //     swap A B       exchanges two files, folders or links, by three renames
+//     list WORD...   writes the words to $DEPS, as one line
+//     copy-list PATH copies a file to $DEPS
 //     sleep          waits for a second
 //     fail           exits with 3
 import file_details
@@ -29,6 +31,10 @@ pub fn swap_names(first: Str, second: Str) {
 
 fn joined(inputs: [Text]) -> List<u8> { inputs.flat_map(path => io.read(system.any_path(path))) }
 
+fn write_list(contents: [u8]) {
+  write_slowly(Env.get("DEPS") else panic("only a step with deps has a list"), contents)
+}
+
 fn interpret(line: Str, inputs: [Text]) -> u8 {
   stage = Env.get("STAGE") else panic("every command gets STAGE")
   for command in line.split(';') {
@@ -42,6 +48,8 @@ fn interpret(line: Str, inputs: [Text]) -> u8 {
         digits.parse_digits(8) else panic("a mode is octal"),
       )
       ["swap", first, second] => swap_names(first, second)
+      ["list", ..] => write_list(command.trim().trim_prefix("list").replace("$STAGE", stage))
+      ["copy-list", path] => write_list(joined([path]))
       ["sleep"] => _ = tasks.sleep(1s)
       ["fail"] => return 3
       else => panic("unknown command")

@@ -638,3 +638,28 @@ test "a read-only folder in a staging folder doesn't block later builds" with sc
     expect run_command("").exit_code == 0 and not has_staged_files()
   })
 }
+
+// A step named s that makes x, and has deps.
+fn finding(command: Str) -> Text { "step s\nout x\ndeps\nrun {command}\n" }
+
+// Expects the next build to fail at step s, and to leave its output and its receipt.
+fn expect_refused(reason: Str) {
+  before = (read_file("x"), read_file(".whole/receipts/s"))
+  ran = run_command("s")
+  expect ran.exit_code == 1 and ran.stderr == "s: failed, because {reason}\n"
+  expect (read_file("x"), read_file(".whole/receipts/s")) == before and not has_staged_files()
+}
+
+test "a list that's missing or mistaken fails the step" with scenarios {
+  (command, reason) = each(
+    ("join x", "it didn't write the file $DEPS"),
+    ("join x; list a b", "line 1 of $DEPS isn't a rule"),
+  )
+  with_project(() => {
+    write_file("Wholefile", finding("size x; list x: a"))
+    expect run_command("") == printed(["s: running, because it has no receipt", "s: installed x"])
+    expect not has_staged_files()
+    write_file("Wholefile", finding(command))
+    expect_refused(reason)
+  })
+}

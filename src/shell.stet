@@ -6,6 +6,8 @@ import tasks
 import unix
 import ./jobs { JobWatch }
 import ./listings
+import ./staging
+import ./wholefile { Step }
 
 pub data Failed { reason: Text }
 
@@ -97,9 +99,22 @@ fn open_pipe() -> (net.Conn, net.Conn) {
   }
 }
 
-// Runs `line`, and fails unless it succeeded and nothing that it started is still running.
-// `stage` is the staging folder's absolute path.
-pub fn run(line: Str, stage: Str, first_output: Str, inputs: [Text], lock: io.Lock) {
+// `root` is the project's absolute path.
+fn variables(root: Str, step: Step) -> List<exec.Variable> {
+  var given: List<exec.Variable> = [
+    exec.Variable { name: "STAGE", value: "{root}/{staging.folder_of(step)}" },
+    exec.Variable { name: "OUT", value: "{root}/{staging.path_of(step, step.outputs[0])}" },
+  ]
+  if step.has_deps {
+    given.push(exec.Variable { name: "DEPS", value: "{root}/{staging.list_path(step)}" })
+  }
+
+  given
+}
+
+// Runs one of the step's lines, and fails unless it succeeded and nothing that it started is still
+// running.
+pub fn run(line: Str, root: Str, step: Step, lock: io.Lock) {
   claim if succeeds { last exec.run returned ran and ran.status is :exited(0) }
   claim if succeeds { last Net.read returned :closed }
 
@@ -113,10 +128,7 @@ pub fn run(line: Str, stage: Str, first_output: Str, inputs: [Text], lock: io.Lo
   options = exec.Start {
     output: :inherit,
     error: :inherit,
-    env: [
-      exec.Variable { name: "STAGE", value: stage },
-      exec.Variable { name: "OUT", value: "{stage}/{first_output}" },
-    ],
+    env: variables(root, step),
     // A process that's left behind could go on writing to an output, so it's killed.
     group: :tree(time_to_follow(line)),
     // If this program is killed, the next build has to wait until the command's processes are gone,
@@ -128,7 +140,7 @@ pub fn run(line: Str, stage: Str, first_output: Str, inputs: [Text], lock: io.Lo
 
   // Without --norc, bash would read the user's startup files if the build was started by ssh.
   var words: List<Text> = ["--norc", "-c", "--", script_for(line), "whole"]
-  words.extend(inputs)
+  words.extend(step.inputs)
   stop = exec.StopOptions { grace: 2s }
   var watch = JobWatch(listed)
   ended = tasks.cancel_when_with(

@@ -10,6 +10,9 @@ pub fn folder_of(step: Step) -> Text { "{stages}/{step.name}" }
 
 pub fn path_of(step: Step, output: Str) -> Text { "{folder_of(step)}/{output}" }
 
+// The place for $DEPS, by a name that no output can have.
+pub fn list_path(step: Step) -> Text { path_of(step, state_folder) }
+
 // Makes an empty staging folder, with the subfolders that the step's outputs are in.
 pub fn prepare(project: io.Folder, step: Step) {
   discard(project, step)
@@ -18,7 +21,8 @@ pub fn prepare(project: io.Folder, step: Step) {
   }
 }
 
-// Makes an empty folder in the step's staging folder, by a name that no output can have.
+// Makes an empty folder in the step's staging folder, by a name that no output can have. It takes
+// the place of $DEPS, which has to have been read.
 pub fn leave_mark(project: io.Folder, step: Step) {
   prepare(project, Step { name: "{step.name}/{state_folder}", outputs: ["unused"] })
 }

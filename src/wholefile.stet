@@ -16,6 +16,7 @@ pub data Step {
   inputs: List<Text> = [],
   outputs: List<Text> = [],
   commands: List<Text> = [],
+  has_deps: Bool = false,  // Whether its commands list the files that they read.
 }
 
 pub data Mistake { line_number: Int, message: Text }
@@ -66,11 +67,15 @@ pub fn parse(text: Str) -> List<Step> {
 
     keyword_end = line.find_in(blank) else line.size
     (keyword, rest) = (line[..keyword_end], line[keyword_end..].trim())
-    if keyword is not "step" | "in" | "out" | "run" {
-      fail Mistake { line_number, message: "expected step, in, out or run" }
+    if keyword is not "step" | "in" | "out" | "deps" | "run" {
+      fail Mistake { line_number, message: "expected step, in, out, deps or run" }
     }
 
-    if rest.is_empty() {
+    if keyword == "deps" {
+      if not rest.is_empty() {
+        fail Mistake { line_number, message: "nothing may follow deps" }
+      }
+    } else if rest.is_empty() {
       fail Mistake { line_number, message: "nothing follows {keyword}" }
     }
 
@@ -92,6 +97,13 @@ pub fn parse(text: Str) -> List<Step> {
     match keyword {
       "in" => step.inputs.append(parse_paths(rest, line_number))
       "out" => step.outputs.append(parse_outputs(rest, line_number))
+      "deps" => {
+        if step.has_deps {
+          fail Mistake { line_number, message: "the step already has deps" }
+        }
+
+        step.has_deps = true
+      }
       else => step.commands.push(rest)
     }
   }

@@ -35,13 +35,22 @@ expect parse("step a\r\nout b\r\nrun c\r\n")
 
 test "a mistake is reported with its line" {
   expect mistake_in("in a") == "1: expected a step first"
-  expect mistake_in("step a\ninput b") == "2: expected step, in, out or run"
+  expect mistake_in("step a\ninput b") == "2: expected step, in, out, deps or run"
   expect mistake_in("step a\n\nrun  ") == "3: nothing follows run"
   expect mistake_in("step a\nin 'b") == "2: a quote is left open"
   expect mistake_in("step a\nin ''") == "2: a path is empty"
   expect mistake_in("step a\nrun b\0") == "2: the line has a NUL byte"
   expect mistake_in("\nstep a\nrun b") == "2: the step has no out line"
   expect mistake_in("step a\nout b") == "1: the step has no run line"
+}
+
+test "deps stands alone, once in a step at most" {
+  steps = parse("step a\n deps \nout x\nrun c\nstep b\nout y\nrun c\nstep c\nout z\nrun c\ndeps")
+  expect steps.map(step => step.has_deps) == [true, false, true]
+  expect mistake_in("deps") == "1: expected a step first"
+  expect mistake_in("step a\ndeps a.d") == "2: nothing may follow deps"
+  expect mistake_in("step a\ndeps # a note") == "2: nothing may follow deps"
+  expect mistake_in("step a\ndeps\nout x\ndeps") == "4: the step already has deps"
 }
 
 test "a step's name can't be a path or an option" {
