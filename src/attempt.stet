@@ -5,6 +5,7 @@ import ./checksums
 import ./folder_watch { FolderWatch }
 import ./found_inputs
 import ./inputs { Reading }
+import ./reader { Reader }
 import ./receipt { Made, Receipt }
 import ./receipt_files
 import ./shell
@@ -44,6 +45,7 @@ pub fn run(
   project: io.Folder,
   lock: io.Lock,
   edit watch: FolderWatch,
+  edit reader: Reader,
   step: Step,
   readings: [Reading],
 ) -> Receipt {
@@ -116,7 +118,11 @@ pub fn run(
   )
   outputs = read_staged(project, step)
   for reading in readings { inputs.confirm(reading) }
-  if step.has_deps { _ = found_inputs.read_list(project, step) }
+  found: List<Reading> = if step.has_deps {
+    found_inputs.collect(project, edit reader, step)
+  } else {
+    []
+  }
 
   // This comes last, since a folder could be put back just before its input was confirmed.
   moved = watch.moved(project, step)
@@ -131,6 +137,7 @@ pub fn run(
     commands: step.commands,
     inputs: readings.map(reading => reading.checksum),
     outputs,
+    found: if step.has_deps { found.map(reading => reading.checksum) } else { none },
   }
 
   staging.install(project, step)

@@ -5,8 +5,9 @@ import ./attempt
 import ./checksums
 import ./folder_watch { FolderWatch }
 import ./found_inputs
-import ./inputs { Reading }
+import ./inputs
 import ./plan { Plan }
+import ./reader { Reader }
 import ./receipt { Checksum, Receipt, Saved }
 import ./receipt_files
 import ./report
@@ -19,8 +20,8 @@ type Build {
   lock: read io.Lock,
   plan: read Plan,
   watch: FolderWatch,
-  finished: Map<Text, Text> = Map(),     // The checksum of each output whose step has finished.
-  readings: Map<Text, Reading> = Map(),  // Each input's latest, since many steps may share one.
+  reader: Reader,
+  finished: Map<Text, Text> = Map(),  // The checksum of each output whose step has finished.
 }
 
 // Why an input that another step makes can't be used.
@@ -60,8 +61,9 @@ fn list_outputs(earned: Receipt, saved: Saved) -> Text {
 // Runs the step unless its receipt matches, and returns the receipt that now stands.
 fn Build.bring_up_to_date(edit self, step: Step) -> Receipt {
   // No declared file is left out of the decision, or of the check for changed inputs.
-  claim before receipt.causes(_, commands, read_inputs, read_outputs) {
+  claim before receipt.causes(_, commands, has_deps, read_inputs, _, read_outputs) {
     commands == step.commands
+      and has_deps == step.has_deps
       and read_inputs.size == step.inputs.size
       and read_outputs.size == step.outputs.size
       and (every at, path in step.inputs { read_inputs[at].path == path })
@@ -69,7 +71,7 @@ fn Build.bring_up_to_date(edit self, step: Step) -> Receipt {
   }
 
   // The decision is made on this step's own receipt, and on the checksums that were just read.
-  claim before receipt.causes(saved, _, read_inputs, read_outputs) {
+  claim before receipt.causes(saved, _, _, read_inputs, _, read_outputs) {
     receipt_files.load(_, step) returned saved
       and checksums.of_outputs(_, step.outputs) returned read_outputs
       and every input in read_inputs {
@@ -83,12 +85,12 @@ fn Build.bring_up_to_date(edit self, step: Step) -> Receipt {
       or (attempt.run never called and receipt_files.load(_, step) returned :found(result))
   }
 
-  claim before attempt.run(_, _, _, attempted, given) {
+  claim before attempt.run(_, _, _, _, attempted, given) {
     attempted == step and given.map(reading => reading.checksum.path) == step.inputs
   }
 
   // A step is run if there's a cause, and only then.
-  claim before attempt.run(_, _, _, _, _) {
+  claim before attempt.run(_, _, _, _, _, _) {
     last receipt.causes returned found and not found.is_empty()
   }
 
@@ -97,7 +99,7 @@ fn Build.bring_up_to_date(edit self, step: Step) -> Receipt {
   }
 
   // It runs only on the bytes that its inputs' steps finished with.
-  claim before attempt.run(_, _, _, _, given) {
+  claim before attempt.run(_, _, _, _, _, given) {
     every reading in given {
       if (old @plan.makers).has(reading.checksum.path) {
         (old @finished).get(reading.checksum.path) == reading.checksum.sha256
@@ -105,21 +107,21 @@ fn Build.bring_up_to_date(edit self, step: Step) -> Receipt {
     }
   }
 
-  readings = step.inputs.map(path => inputs.read(path, @readings.get(path)))
-  for reading in readings { @readings[reading.checksum.path] = reading }
+  readings = step.inputs.map(path => @reader.read(path))
   sums = readings.map(reading => reading.checksum)
   for input in sums { @check_origin(input) }
 
   outputs = checksums.of_outputs(@project, step.outputs)
   saved = receipt_files.load(@project, step)
-  causes = receipt.causes(saved, step.commands, sums, outputs)
+  surveyed = found_inputs.survey(edit @reader, saved.found_inputs())
+  causes = receipt.causes(saved, step.commands, step.has_deps, sums, surveyed.inputs, outputs)
   if causes.is_empty() and saved is :found(matching) {
     report.progress("{step.name}: up to date")
     return matching
   }
 
   report.progress("{step.name}: running, because {causes.map(cause => cause.message()).join("; ")}")
-  earned = attempt.run(@project, @lock, edit @watch, step, readings)
+  earned = attempt.run(@project, @lock, edit @watch, edit @reader, step, readings)
   report.progress("{step.name}: installed {list_outputs(earned, saved)}")
   earned
 }
@@ -181,7 +183,8 @@ pub fn run(project: io.Folder, lock: io.Lock, plan: Plan) -> Bool {
     report.progress("{name}: discarded what an interrupted build had staged")
   }
 
-  var build = Build { project, lock, plan, watch: FolderWatch() }, all_finished = true
+  var build = Build { project, lock, plan, watch: FolderWatch(), reader: Reader() }
+  var all_finished = true
   for step in plan.steps {
     if is_interrupted() { return false }
     if not build.try_step(step) { all_finished = false }

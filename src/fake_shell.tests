@@ -6,7 +6,7 @@
 //     time OUTPUT    writes the time there, in milliseconds
 //     mode OUTPUT N  sets the staged output's mode, in octal
 //     swap A B       exchanges two files, folders or links, by three renames
-//     list WORD...   writes the words to $DEPS, as one line
+//     list WORD...   writes the words to $DEPS as one line, if the step has deps
 //     copy-list PATH copies a file to $DEPS
 //     sleep          waits for a second
 //     fail           exits with 3
@@ -32,7 +32,7 @@ pub fn swap_names(first: Str, second: Str) {
 fn joined(inputs: [Text]) -> List<u8> { inputs.flat_map(path => io.read(system.any_path(path))) }
 
 fn write_list(contents: [u8]) {
-  write_slowly(Env.get("DEPS") else panic("only a step with deps has a list"), contents)
+  if Env.get("DEPS") is some(path) { write_slowly(path, contents) }
 }
 
 fn interpret(line: Str, inputs: [Text]) -> u8 {

@@ -654,6 +654,9 @@ test "a list that's missing or mistaken fails the step" with scenarios {
   (command, reason) = each(
     ("join x", "it didn't write the file $DEPS"),
     ("join x; list a b", "line 1 of $DEPS isn't a rule"),
+    ("join x; list x: a gone", "$DEPS names gone, which isn't a file"),
+    ("join x; list x: d", "$DEPS names d, which isn't a file"),
+    ("join x; list x: a/b", "$DEPS names a/b, which isn't a file"),
   )
   with_project(() => {
     write_file("Wholefile", finding("size x; list x: a"))
@@ -661,5 +664,97 @@ test "a list that's missing or mistaken fails the step" with scenarios {
     expect not has_staged_files()
     write_file("Wholefile", finding(command))
     expect_refused(reason)
+  })
+}
+
+fn ran_because(causes: Str) -> CommandResult {
+  printed(["s: running, because {causes}", "s: installed x (same as before)"])
+}
+
+fn is_up_to_date() -> Bool { run_command("s") == printed(["s: up to date"]) }
+
+// Builds a step s that lists what the file named list has, and makes an empty x.
+fn with_found(list: Str, scene: fn()) {
+  with_project(() => {
+    write_file("Wholefile", finding("copy-list list; join x"))
+    write_file("list", list)
+    expect run_command("").exit_code == 0 and is_up_to_date()
+    scene()
+  })
+}
+
+test "found inputs' causes follow the declared ones', and each run replaces them" with scenarios {
+  with_project(() => {
+    write_file("Wholefile", finding("copy-list a; size x") + "in a")
+    write_file(
+      "a",
+      "x.o: a inc/one.h \\\n my\\ two.h inc/one.h p\\#$$:q.h\n\n# a note\ninc/one.h:\n",
+    )
+    for path in ["inc/one.h", "my two.h", "p#$:q.h"] { write_file(path, "old") }
+    expect run_command("").exit_code == 0 and read_file("x") == "{read_file("a")?.size else 0}"
+
+    write_file("a", "x.o: a my\\ two.h\n")
+    remove_file("inc/one.h")
+    for path in ["my two.h", "p#$:q.h", "x"] { write_file(path, "new") }
+    expect run_command("") == printed([
+      "s: running, because input a changed; input inc/one.h is missing; input my two.h changed; "
+        + "input p#$:q.h changed; output x doesn't match its receipt",
+      "s: installed x",
+    ])
+    for path in ["inc/one.h", "my two.h", "p#$:q.h"] { write_file(path, "new") }
+    write_file("p#$:q.h", "other")
+    expect is_up_to_date()
+  })
+}
+
+test "each spelling of a found input is said once" with scenarios {
+  with_found("x: /here/a b a\ny: ./a b a", () => {
+    write_file("a", "new")
+    expect run_command("")
+      == ran_because("input /here/a changed; input a changed; input ./a changed")
+  })
+}
+
+test "a found input that's no longer a file to read is a cause, and no failure" with scenarios {
+  with_found("x: a b d/a other/a", () => {
+    for path in ["a", "b", "d/a"] { remove_file(path) }
+    write_file("a/inner", "")
+    main_host().run_function(() => {
+      file_details.make_symlink("b", "b")
+      io.remove("d")
+      io.save("d", "")
+    })
+
+    set_mode("other/a", 0)
+    write_file("list", "")
+    expect run_command("") == ran_because(
+      "input a is missing; input b is missing; input d/a is missing; input other/a can't be read"
+    )
+    expect is_up_to_date()
+  })
+}
+
+test "adding or removing deps is a cause, before any input's" with scenarios {
+  with_project(() => {
+    // The command does nothing with $DEPS unless it's given one.
+    without = one_step("size x; list x: b")
+    write_file("Wholefile", without)
+    expect run_command("").exit_code == 0
+    write_file("Wholefile", without + "deps")
+    write_file("a", "ONE")
+    expect run_command("") == ran_because("its deps line changed; input a changed")
+    expect is_up_to_date()
+    write_file("Wholefile", without)
+    expect run_command("") == ran_because("its deps line changed")
+    write_file("b", "new")
+    expect is_up_to_date()
+  })
+}
+
+test "declaring a found input hides no change to it" with scenarios {
+  with_found("x: a", () => {
+    write_file("Wholefile", finding("copy-list list; join x") + "in a")
+    write_file("a", "")
+    expect run_command("") == ran_because("its list of inputs changed; input a changed")
   })
 }

@@ -8,12 +8,26 @@ pub data Made { path: Text, sha256: Text, is_executable: Bool? }
 
 pub fn Made.checksum(self) -> Checksum { Checksum { path: @path, sha256: @sha256 } }
 
-pub data Receipt { commands: List<Text>, inputs: List<Checksum>, outputs: List<Made> }
+pub data Receipt {
+  commands: List<Text>,
+  inputs: List<Checksum>,
+  outputs: List<Made>,
+  found: List<Checksum>? = none,  // The inputs that it listed, or none if it had no deps line.
+}
 
 pub Receipt is Json { is_saved = true }
 
 // What was found where a step's receipt belongs.
 pub type Saved = absent | damaged | found(Receipt)
+
+pub fn Saved.found_inputs(self) -> [Checksum] {
+  if self is :found(receipt) and receipt.found is some(recorded) { recorded } else { [] }
+}
+
+// What's at a found input's path now.
+pub type State = file(sha256: Text) | missing | unreadable
+
+pub data FoundInput { recorded: Checksum, now: State }
 
 // An output as it is now. It has no checksum if it's missing.
 pub data Output { path: Text, sha256: Text?, is_executable: Bool }
@@ -22,9 +36,12 @@ pub type Cause =
   | no_receipt
   | damaged_receipt
   | commands_changed
+  | deps_line_changed
   | input_list_changed
   | output_list_changed
   | input_changed(Text)
+  | input_missing(Text)
+  | input_unreadable(Text)
   | output_missing(Text)
   | output_changed(Text)
 
@@ -33,9 +50,12 @@ pub fn Cause.message(self) -> Text {
     :no_receipt => "it has no receipt"
     :damaged_receipt => "its receipt is damaged"
     :commands_changed => "its commands changed"
+    :deps_line_changed => "its deps line changed"
     :input_list_changed => "its list of inputs changed"
     :output_list_changed => "its list of outputs changed"
     :input_changed(path) => "input {path} changed"
+    :input_missing(path) => "input {path} is missing"
+    :input_unreadable(path) => "input {path} can't be read"
     :output_missing(path) => "output {path} is missing"
     :output_changed(path) => "output {path} doesn't match its receipt"
   }
@@ -58,20 +78,34 @@ spec fn is_true(
   cause: Cause,
   receipt: Receipt,
   commands: [Text],
+  has_deps: Bool,
   inputs: [Checksum],
+  found: [FoundInput],
   outputs: [Output],
 ) -> Bool {
   match cause {
     :no_receipt | :damaged_receipt => false
     :commands_changed => receipt.commands != commands
+    :deps_line_changed => has_deps == (receipt.found is none)
     :input_list_changed => receipt.inputs.size != inputs.size
       or any at in 0..inputs.size { receipt.inputs[at].path != inputs[at].path }
     :output_list_changed => receipt.outputs.size != outputs.size
       or any at in 0..outputs.size { receipt.outputs[at].path != outputs[at].path }
-    :input_changed(path) => any at in 0..min(inputs.size, receipt.inputs.size) {
+    :input_changed(path) => (any at in 0..min(inputs.size, receipt.inputs.size) {
       inputs[at].path == path
         and receipt.inputs[at].path == path
         and inputs[at].sha256 != receipt.inputs[at].sha256
+    })
+      or any input in found {
+        input.recorded.path == path
+          and input.now is :file(sha256)
+          and sha256 != input.recorded.sha256
+      }
+    :input_missing(path) => any input in found {
+      input.recorded.path == path and input.now is :missing
+    }
+    :input_unreadable(path) => any input in found {
+      input.recorded.path == path and input.now is :unreadable
     }
     :output_missing(path) => any output in outputs { output.path == path and output.sha256 is none }
     :output_changed(path) => any at in 0..min(outputs.size, receipt.outputs.size) {
@@ -89,6 +123,24 @@ fn input_causes(recorded: [Checksum], inputs: [Checksum]) -> List<Cause> {
   for at, input in inputs {
     if input.path != recorded[at].path { return [:input_list_changed] }
     if input.sha256 != recorded[at].sha256 { found.push(:input_changed(input.path)) }
+  }
+
+  found
+}
+
+// Leaves out those that have been `said` of the declared inputs.
+fn found_causes(inputs: [FoundInput], said: Set<Cause>) -> List<Cause> {
+  var found = List<Cause>()
+  for input in inputs {
+    path = input.recorded.path
+    cause: Cause = match input.now {
+      :file(sha256) if sha256 == input.recorded.sha256 => continue
+      :file(_) => :input_changed(path)
+      :missing => :input_missing(path)
+      :unreadable => :input_unreadable(path)
+    }
+
+    if not said.has(cause) { found.push(cause) }
   }
 
   found
@@ -115,15 +167,21 @@ fn output_causes(recorded: [Made], outputs: [Output]) -> List<Cause> {
 pub fn causes(
   saved: Saved,
   commands: [Text],
+  has_deps: Bool,
   inputs: [Checksum],
+  found: [FoundInput],
   outputs: [Output],
 ) -> List<Cause> {
-  // A step is up to date exactly when its commands, its inputs and all its outputs match its
-  // receipt.
+  // A step is up to date exactly when its commands, its deps line, its declared and found inputs
+  // and all its outputs match its receipt.
   claim result.is_empty()
     == (saved is :found(receipt)
       and receipt.commands == commands
+      and has_deps == (receipt.found is not none)
       and receipt.inputs == inputs
+      and (every input in found {
+        input.now is :file(sha256) and sha256 == input.recorded.sha256
+      })
       and all_match(receipt.outputs, outputs))
 
   // An output that's missing, or has bytes that its step didn't finish with, never looks up to
@@ -147,16 +205,21 @@ pub fn causes(
   claim match saved {
     :absent => result == [:no_receipt]
     :damaged => result == [:damaged_receipt]
-    :found(receipt) => every cause in result { is_true(cause, receipt, commands, inputs, outputs) }
+    :found(receipt) => every cause in result {
+      is_true(cause, receipt, commands, has_deps, inputs, found, outputs)
+    }
   }
 
   match saved {
     :absent => [:no_receipt]
     :damaged => [:damaged_receipt]
     :found(receipt) => {
-      var found = List<Cause>()
-      if receipt.commands != commands { found.push(:commands_changed) }
-      found + input_causes(receipt.inputs, inputs) + output_causes(receipt.outputs, outputs)
+      var of_step = List<Cause>()
+      if receipt.commands != commands { of_step.push(:commands_changed) }
+      if has_deps != (receipt.found is not none) { of_step.push(:deps_line_changed) }
+      of_declared = input_causes(receipt.inputs, inputs)
+      of_found = found_causes(found, Set.of(of_declared))
+      of_step + of_declared + of_found + output_causes(receipt.outputs, outputs)
     }
   }
 }
