@@ -6,6 +6,7 @@
 //     time OUTPUT    writes the time there, in milliseconds
 //     mode OUTPUT N  sets the staged output's mode, in octal
 //     swap A B       exchanges two files, folders or links, by three renames
+//     link OUTPUT TO makes a symbolic link there
 //     list WORD...   writes the words to $DEPS as one line, if the step has deps
 //     copy-list PATH copies a file to $DEPS
 //     sleep          waits for a second
@@ -48,6 +49,8 @@ fn interpret(line: Str, inputs: [Text]) -> u8 {
         digits.parse_digits(8) else panic("a mode is octal"),
       )
       ["swap", first, second] => swap_names(first, second)
+      ["link", output, target] =>
+        file_details.make_symlink(system.any_path(target), system.any_path("{stage}/{output}"))
       ["list", ..] => write_list(command.trim().trim_prefix("list").replace("$STAGE", stage))
       ["copy-list", path] => write_list(joined([path]))
       ["sleep"] => _ = tasks.sleep(1s)

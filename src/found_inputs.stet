@@ -4,6 +4,7 @@ import ./inputs { Reading }
 import ./make_rules
 import ./reader { Reader }
 import ./receipt { Checksum, FoundInput, State }
+import ./routes { Route }
 import ./staging
 import ./wholefile { Step }
 
@@ -50,12 +51,48 @@ fn read_list(project: io.Folder, step: Step) -> List<Text> {
   make_rules.parse(contents) catch e { fail Refusal.not_a_rule(e.line_number) }
 }
 
+// Whether a path stays below the folder that it starts from.
+fn stays_below(path: Str) -> Bool {
+  var depth = 0
+  for name in path.split('/') {
+    depth += if name == ".." { -1 } else { 1 }
+    if depth < 0 { return false }
+  }
+
+  true
+}
+
+// Returns the path by which later builds can find a listed file, or none if it's in the staging
+// folder. That will be gone, so a path that passes through it is spelled as it stands afterward.
+fn lasting_path(listed: Str, root: Str, step: Step) -> Text? {
+  stage = staging.folder_of(step)
+  route = routes.of(listed)
+  if not enters(route, stage, root) { return listed }
+  below = routes.in_project(route.end, root)?.strip_prefix("{stage}/")
+  if below is some(path) and stays_below(path) { return none }
+  for spelling in route.spellings {
+    if not enters(routes.of(spelling), stage, root) { return spelling.trim_prefix("./") }
+  }
+
+  fail Refusal.not_a_file(listed)
+}
+
+fn enters(route: Route, folder: Str, root: Str) -> Bool {
+  route.folders.any(entered => routes.in_project(entered, root) == folder)
+}
+
 // Reads the found inputs of a step whose commands have just ended.
 pub fn collect(project: io.Folder, edit reader: Reader, step: Step) -> List<Reading> {
-  read_list(project, step).map(path => {
-    reader.read(path) catch e {
-      if means_no_file(e) { fail Refusal.not_a_file(path) }
-      fail e
+  root = io.real_path(".")
+  var found = Map<Text, Reading>()
+  for listed in read_list(project, step) {
+    {
+      if lasting_path(listed, root, step) is some(path) { found[path] = reader.read(path) }
+    } catch io.Error(error) {
+      if means_no_file(error) { fail Refusal.not_a_file(listed) }
+      fail error
     }
-  })
+  }
+
+  found.values()
 }

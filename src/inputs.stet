@@ -122,8 +122,6 @@ pub fn confirm(before: Reading) {
 
 // Returns each path in the project that an input comes to, at a link or at its end.
 pub fn places_in_project(path: Str) -> List<Text> {
-  project = "{io.real_path(".").trim_suffix("/")}/"
-  routes.of(path).spellings.filter_map(spelling => {
-    copy (spelling.strip_prefix("./") else spelling.strip_prefix(project))
-  })
+  root = io.real_path(".")
+  routes.of(path).spellings.filter_map(spelling => copy routes.in_project(spelling, root))
 }

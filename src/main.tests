@@ -656,6 +656,15 @@ test "a list that's missing or mistaken fails the step" with scenarios {
     ("join x; list a b", "line 1 of $DEPS isn't a rule"),
     ("join x; list x: a gone", "$DEPS names gone, which isn't a file"),
     ("join x; list x: d", "$DEPS names d, which isn't a file"),
+    (
+      "join x; list x: .whole/stage/s/../gone",
+      "$DEPS names .whole/stage/s/../gone, which isn't a file",
+    ),
+    (
+      "join x; list x: .whole/stage/s/t/../../u",
+      "$DEPS names .whole/stage/s/t/../../u, which isn't a file",
+    ),
+    ("join x; list x: .whole/stage/s2/own", "$DEPS names .whole/stage/s2/own, which isn't a file"),
     ("join x; list x: a/b", "$DEPS names a/b, which isn't a file"),
   )
   with_project(() => {
@@ -756,5 +765,29 @@ test "declaring a found input hides no change to it" with scenarios {
     write_file("Wholefile", finding("copy-list list; join x") + "in a")
     write_file("a", "")
     expect run_command("") == ran_because("its list of inputs changed; input a changed")
+  })
+}
+
+test "a listed path in the staging folder is ignored, however it's spelled" with scenarios {
+  path = each("$STAGE/own", "$STAGE/x", "$STAGE/gone/../own", "d/../.whole/stage/s//gone", "in/own")
+  with_project(() => {
+    main_host().run_function(() => file_details.make_symlink(".whole/stage/s", "in"))
+    write_file("Wholefile", finding("join own; join x; list x: {path}"))
+    expect run_command("").exit_code == 0 and is_up_to_date()
+  })
+}
+
+test "a file that's reached through the staging folder is still tracked" with scenarios {
+  (path, said) = each(
+    ("$STAGE/../../../near", "/here/near"),
+    (".whole/stage/s/../../../d/a", "d/a"),
+    ("$STAGE/top/near", "/here/near"),
+  )
+  with_project(() => {
+    main_host().run_function(() => file_details.make_symlink("d/a", "near"))
+    write_file("Wholefile", finding("link top /here; join x; list x: {path}"))
+    expect run_command("").exit_code == 0 and is_up_to_date()
+    write_file("d/a", "new")
+    expect run_command("") == ran_because("input {said} changed")
   })
 }

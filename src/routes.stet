@@ -12,6 +12,7 @@ pub data Route {
   // The whole path as it stands at each link, and at the file. If l leads to d, then l/a has ./l/a
   // and ./d/a.
   spellings: List<Text> = [],
+  end: Text = "",  // Where it leads, or would lead if nothing were missing.
 }
 
 fn names_last_first(path: Str) -> List<Text> {
@@ -45,7 +46,11 @@ pub fn of(path: Str) -> Route {
       ".." => here = here.cut_last('/').0
       else => {
         place = "{here}/{name}"
-        found = file_details.metadata(system.any_path(place), follow: false) else break
+        found = file_details.metadata(system.any_path(place), follow: false) else {
+          here = place
+          break
+        }
+
         if found.kind != :folder { route.spellings.push(followed_by(place, ahead)) }
         match found.kind {
           :folder => {
@@ -58,11 +63,21 @@ pub fn of(path: Str) -> Route {
             ahead.append(names_last_first(target))
             if target.starts_with("/") { here = "" }
           }
-          else => break
+          else => {
+            here = place
+            break
+          }
         }
       }
     }
   }
 
+  route.end = followed_by(here, ahead)
   route
+}
+
+// Returns a route's place as a path from the project's folder, which is at `root`, if it's in
+// there.
+pub fn in_project(place: Str, root: Str) -> Str? {
+  place.strip_prefix("./") else (try place.strip_prefix(root.trim_suffix("/"))).strip_prefix("/")
 }

@@ -54,6 +54,20 @@ test "a route has the path as it stands at each link, and at the file" {
   expect of(path).spellings == spellings
 }
 
+test "a route ends where the path leads, even if nothing is there" {
+  (path, end) = each(
+    ("far", "./a"),
+    ("deep", "./d/e"),
+    ("deep/gone//a", "./d/e/gone/a"),
+    ("/top/in/../gone", "/here/d/gone"),
+  )
+  make_tree()
+  expect of(path).end == end
+}
+
+expect in_project("./d/a", "/here") == "d/a" and in_project("/here/d/a", "/here") == "d/a"
+expect in_project("/hereby/a", "/here") is none and in_project("/d/a", "/") == "d/a"
+
 test "a circle of links comes to an end" {
   make_tree()
   expect of("circle").links.size == 41
