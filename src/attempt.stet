@@ -108,12 +108,11 @@ pub fn run(
   claim before staging.install(_, installed) { installed == step }
 
   staging.prepare(project, step)
-  root = io.real_path(".")
   watch.start(readings.flat_map(reading => reading.folders))
   inputs.settle(readings)
   tasks.cancel_when_with(
     edit watch,
-    () => for line in step.commands { shell.run(line, root, step, lock) },
+    () => for line in step.commands { shell.run(line, reader.root, step, lock) },
     (edit listening) => listening.listen(),
   )
   outputs = read_staged(project, step)

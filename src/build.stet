@@ -113,7 +113,7 @@ fn Build.bring_up_to_date(edit self, step: Step) -> Receipt {
 
   outputs = checksums.of_outputs(@project, step.outputs)
   saved = receipt_files.load(@project, step)
-  surveyed = found_inputs.survey(edit @reader, saved.found_inputs())
+  surveyed = found_inputs.survey(edit @reader, step, saved.found_inputs())
   causes = receipt.causes(saved, step.commands, step.has_deps, sums, surveyed.inputs, outputs)
   if causes.is_empty() and saved is :found(matching) {
     report.progress("{step.name}: up to date")
@@ -122,6 +122,7 @@ fn Build.bring_up_to_date(edit self, step: Step) -> Receipt {
 
   report.progress("{step.name}: running, because {causes.map(cause => cause.message()).join("; ")}")
   earned = attempt.run(@project, @lock, edit @watch, edit @reader, step, readings)
+  @reader.forget_outputs()
   report.progress("{step.name}: installed {list_outputs(earned, saved)}")
   earned
 }
@@ -155,6 +156,7 @@ fn Build.try_step(edit self, step: Step) -> Bool {
         "input {path} is really the output {output}, and has to be named that way"
     }
 
+    @reader.forget_outputs()
     report.problem("{step.name}: failed, because {reason}")
     return false
   }
@@ -183,7 +185,14 @@ pub fn run(project: io.Folder, lock: io.Lock, plan: Plan) -> Bool {
     report.progress("{name}: discarded what an interrupted build had staged")
   }
 
-  var build = Build { project, lock, plan, watch: FolderWatch(), reader: Reader() }
+  var build = Build {
+    project,
+    lock,
+    plan,
+    watch: FolderWatch(),
+    reader: Reader(project, plan.makers),
+  }
+
   var all_finished = true
   for step in plan.steps {
     if is_interrupted() { return false }

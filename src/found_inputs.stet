@@ -9,13 +9,18 @@ import ./staging
 import ./wholefile { Step }
 
 // Why a step's list can't be accepted.
-pub type Refusal = not_written | not_a_rule(line_number: Int) | not_a_file(path: Text)
+pub type Refusal =
+  | not_written
+  | not_a_rule(line_number: Int)
+  | not_a_file(path: Text)
+  | undeclared(path: Text, maker: Text)
 
 pub fn Refusal.message(self) -> Text {
   match self {
     :not_written => "it didn't write the file $DEPS"
     :not_a_rule(line_number) => "line {line_number} of $DEPS isn't a rule"
     :not_a_file(path) => "$DEPS names {path}, which isn't a file"
+    :undeclared(path, maker) => "input {path} is made by step {maker}, and has to be declared"
   }
 }
 
@@ -27,13 +32,18 @@ fn means_no_file(error: io.Error) -> Bool {
 // The found inputs that a receipt records, as they are now.
 pub data Survey { inputs: List<FoundInput> = [], readings: List<Reading> = [] }
 
-pub fn survey(edit reader: Reader, recorded: [Checksum]) -> Survey {
+pub fn survey(edit reader: Reader, step: Step, recorded: [Checksum]) -> Survey {
+  declared = Set.of(step.inputs)
   var surveyed = Survey {}
   for input in recorded {
     now: State = {
-      reading = reader.read(input.path)
-      surveyed.readings.push(reading)
-      State.file(reading.checksum.sha256)
+      if reader.undeclared_maker(routes.of(input.path), declared) is some(maker) {
+        State.undeclared_output(maker)
+      } else {
+        reading = reader.read(input.path)
+        surveyed.readings.push(reading)
+        State.file(reading.checksum.sha256)
+      }
     } catch e {
       if means_no_file(e) { :missing } else if e.reason is :denied { :unreadable } else { fail e }
     }
@@ -64,9 +74,8 @@ fn stays_below(path: Str) -> Bool {
 
 // Returns the path by which later builds can find a listed file, or none if it's in the staging
 // folder. That will be gone, so a path that passes through it is spelled as it stands afterward.
-fn lasting_path(listed: Str, root: Str, step: Step) -> Text? {
+fn lasting_path(listed: Str, route: Route, root: Str, step: Step) -> Text? {
   stage = staging.folder_of(step)
-  route = routes.of(listed)
   if not enters(route, stage, root) { return listed }
   below = routes.in_project(route.end, root)?.strip_prefix("{stage}/")
   if below is some(path) and stays_below(path) { return none }
@@ -81,17 +90,28 @@ fn enters(route: Route, folder: Str, root: Str) -> Bool {
   route.folders.any(entered => routes.in_project(entered, root) == folder)
 }
 
+// Returns none if the path is to be ignored.
+fn read_listed(edit reader: Reader, step: Step, declared: Set<Text>, listed: Str) -> Reading? {
+  route = routes.of(listed)
+  if reader.undeclared_maker(route, declared) is some(maker) {
+    fail Refusal.undeclared(listed, maker)
+  }
+
+  reader.read(try lasting_path(listed, route, reader.root, step))
+}
+
 // Reads the found inputs of a step whose commands have just ended.
 pub fn collect(project: io.Folder, edit reader: Reader, step: Step) -> List<Reading> {
-  root = io.real_path(".")
+  reader.forget_outputs()
+  declared = Set.of(step.inputs)
   var found = Map<Text, Reading>()
   for listed in read_list(project, step) {
-    {
-      if lasting_path(listed, root, step) is some(path) { found[path] = reader.read(path) }
-    } catch io.Error(error) {
+    reading = read_listed(edit reader, step, declared, listed) catch io.Error(error) {
       if means_no_file(error) { fail Refusal.not_a_file(listed) }
       fail error
     }
+
+    if reading is some(kept) { found[kept.checksum.path] = kept }
   }
 
   found.values()

@@ -791,3 +791,96 @@ test "a file that's reached through the staging folder is still tracked" with sc
     expect run_command("") == ran_because("input {said} changed")
   })
 }
+
+const generator = "step gen\nin a\nout out/h\nrun join out/h\n"
+
+// Leaves half of the generator's output in place, with several ways to reach it.
+fn plant_half_output() {
+  write_file("out/h", "on")
+  main_host().run_function(() => {
+    file_details.make_symlink("out/h", "near")
+    file_details.make_symlink("/here/out", "folder")
+    file_details.make_hard_link("out/h", "hard")
+  })
+}
+
+test "an output can only be found if it's declared, however it's spelled or linked" with scenarios {
+  path = each(
+    "out/h",
+    "d/../out//h",
+    "/here/out/h",
+    "../here/out/h",
+    "near",
+    "folder/h",
+    "hard",
+    "$STAGE/up",
+  )
+  with_project(() => {
+    plant_half_output()
+    user = finding("link up /here/near; join x; list x: {path}")
+    write_file("Wholefile", generator + user)
+    said = path.replace("$STAGE", "/here/.whole/stage/s")
+    expect_refused("input {said} is made by step gen, and has to be declared")
+
+    write_file("Wholefile", generator + user + "in out/h")
+    expect run_command("s").exit_code == 0 and read_file("x") == "one"
+    expect run_command("s") == printed(["gen: up to date", "s: up to date"])
+  })
+}
+
+test "a finished output, a missing one and the step's own can't be found either" with scenarios {
+  with_project(() => {
+    write_file("Wholefile", generator + finding("join x; list x: out/h"))
+    reason = "input out/h is made by step gen, and has to be declared"
+    expect_refused(reason)
+    expect run_command("").stderr == "s: failed, because {reason}\n" and read_file("out/h") == "one"
+
+    write_file("x", "old")
+    write_file("Wholefile", finding("join x; list x: x"))
+    expect_refused("input x is made by step s, and has to be declared")
+  })
+}
+
+test "declaring one output doesn't allow another of the same step" with scenarios {
+  with_project(() => {
+    write_file(
+      "Wholefile",
+      pair_and_last + "\n" + finding("join x; list x: out/joined") + "in out/size",
+    )
+    expect_refused("input out/joined is made by step pair, and has to be declared")
+  })
+}
+
+test "a recorded input that's now an output has just that cause" with scenarios {
+  contents: Str? = each("one", "new", none)
+  with_found("x: ./d/a", () => {
+    write_file("Wholefile", finding("copy-list list; join x") + "step gen\nout d/a\nrun fail")
+    remove_file("d/a")
+    main_host().run_function(() => io.remove("d"))
+    if contents is some(text) { write_file("d/a", text) }
+    cause = "input ./d/a is now made by step gen"
+    expect run_command("s").stdout == "s: running, because {cause}\n"
+    expect_refused("input ./d/a is made by step gen, and has to be declared")
+    write_file("list", "")
+    expect run_command("s") == ran_because(cause) and is_up_to_date()
+  })
+}
+
+test "a hard link stops being an output once that output is replaced" with scenarios {
+  with_project(() => {
+    first = "step first\nout y\ndeps\nrun join y; list y: b\n"
+    write_file("Wholefile", first + generator + finding("join x; list x: hard"))
+    write_file("hard", "on")
+    main_host().run_function(() => file_details.make_hard_link("b", "twin"))
+    expect run_command("first s").exit_code == 0
+
+    main_host().run_function(() => {
+      io.make_folders("out")
+      file_details.make_hard_link("hard", "out/h")
+      file_details.make_hard_link("hard", "spare")
+    })
+
+    ran = run_command("")
+    expect ran.exit_code == 0 and ran.stdout.ends_with("gen: installed out/h\ns: up to date\n")
+  })
+}

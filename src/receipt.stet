@@ -25,7 +25,7 @@ pub fn Saved.found_inputs(self) -> [Checksum] {
 }
 
 // What's at a found input's path now.
-pub type State = file(sha256: Text) | missing | unreadable
+pub type State = file(sha256: Text) | missing | unreadable | undeclared_output(maker: Text)
 
 pub data FoundInput { recorded: Checksum, now: State }
 
@@ -42,6 +42,7 @@ pub type Cause =
   | input_changed(Text)
   | input_missing(Text)
   | input_unreadable(Text)
+  | input_now_made(path: Text, maker: Text)
   | output_missing(Text)
   | output_changed(Text)
 
@@ -56,6 +57,7 @@ pub fn Cause.message(self) -> Text {
     :input_changed(path) => "input {path} changed"
     :input_missing(path) => "input {path} is missing"
     :input_unreadable(path) => "input {path} can't be read"
+    :input_now_made(path, maker) => "input {path} is now made by step {maker}"
     :output_missing(path) => "output {path} is missing"
     :output_changed(path) => "output {path} doesn't match its receipt"
   }
@@ -107,6 +109,9 @@ spec fn is_true(
     :input_unreadable(path) => any input in found {
       input.recorded.path == path and input.now is :unreadable
     }
+    :input_now_made(path, maker) => any input in found {
+      input.recorded.path == path and input.now is :undeclared_output(name) and name == maker
+    }
     :output_missing(path) => any output in outputs { output.path == path and output.sha256 is none }
     :output_changed(path) => any at in 0..min(outputs.size, receipt.outputs.size) {
       outputs[at].path == path
@@ -138,6 +143,7 @@ fn found_causes(inputs: [FoundInput], said: Set<Cause>) -> List<Cause> {
       :file(_) => :input_changed(path)
       :missing => :input_missing(path)
       :unreadable => :input_unreadable(path)
+      :undeclared_output(maker) => :input_now_made(path, maker)
     }
 
     if not said.has(cause) { found.push(cause) }

@@ -2,9 +2,18 @@
 import file_details
 import io
 import system
+import unix
 import ./stamps { Stamp }
 
 const max_links = 40  // Linux follows no more than this, so opening the path will fail.
+
+pub data FileId { device: Int, inode: Int }
+
+// Returns which file this is, if it has more than one name.
+pub fn hard_linked(found: unix.Metadata) -> FileId? {
+  if found.kind != :file or found.links < 2 { return none }
+  FileId { device: found.device, inode: found.inode }
+}
 
 pub data Route {
   links: List<Stamp> = [],   // Every link that's followed, even one that only another link names.
@@ -12,7 +21,8 @@ pub data Route {
   // The whole path as it stands at each link, and at the file. If l leads to d, then l/a has ./l/a
   // and ./d/a.
   spellings: List<Text> = [],
-  end: Text = "",  // Where it leads, or would lead if nothing were missing.
+  end: Text = "",               // Where it leads, or would lead if nothing were missing.
+  hard_linked: FileId? = none,  // The file there, if it has other names too.
 }
 
 fn names_last_first(path: Str) -> List<Text> {
@@ -64,6 +74,7 @@ pub fn of(path: Str) -> Route {
             if target.starts_with("/") { here = "" }
           }
           else => {
+            route.hard_linked = hard_linked(found)
             here = place
             break
           }
