@@ -10,6 +10,7 @@ import ./receipt { Made, Receipt }
 import ./receipt_files
 import ./shell
 import ./staging
+import ./stamps { Stamp }
 import ./wholefile { Step }
 
 pub data NotWritten { output: Text }
@@ -40,7 +41,8 @@ fn read_staged(project: io.Folder, step: Step) -> List<Made> {
 }
 
 // Runs the step, and installs its outputs. If a command fails, or an input is no longer as it was
-// in `readings`, no output is touched.
+// in `readings`, no output is touched. `recorded` has the inputs that its last run found, which
+// only count if this run finds them too.
 pub fn run(
   project: io.Folder,
   lock: io.Lock,
@@ -48,6 +50,7 @@ pub fn run(
   edit reader: Reader,
   step: Step,
   readings: [Reading],
+  recorded: [Reading],
 ) -> Receipt {
   // Nothing is installed until every command has succeeded.
   claim before staging.install(_, _) {
@@ -108,8 +111,10 @@ pub fn run(
   claim before staging.install(_, installed) { installed == step }
 
   staging.prepare(project, step)
-  watch.start(readings.flat_map(reading => reading.folders))
-  inputs.settle(readings)
+  known = readings + recorded
+  watch.start(known.flat_map(reading => reading.folders))
+  inputs.settle(known)
+  start: Stamp? = if step.has_deps { staging.next_tick(project, step) } else { none }
   tasks.cancel_when_with(
     edit watch,
     () => for line in step.commands { shell.run(line, reader.root, step, lock) },
@@ -117,15 +122,15 @@ pub fn run(
   )
   outputs = read_staged(project, step)
   for reading in readings { inputs.confirm(reading) }
-  found: List<Reading> = if step.has_deps {
-    found_inputs.collect(project, edit reader, step)
+  found: List<Reading> = if start is some(tick) {
+    found_inputs.confirm(project, edit reader, step, tick, readings, recorded)
   } else {
     []
   }
 
   // This comes last, since a folder could be put back just before its input was confirmed.
   moved = watch.moved(project, step)
-  for reading in readings {
+  for reading in readings + found {
     if reading.folders.any(folder => moved.has(folder)) {
       fail inputs.Changed { path: reading.checksum.path }
     }

@@ -85,12 +85,12 @@ fn Build.bring_up_to_date(edit self, step: Step) -> Receipt {
       or (attempt.run never called and receipt_files.load(_, step) returned :found(result))
   }
 
-  claim before attempt.run(_, _, _, _, attempted, given) {
+  claim before attempt.run(_, _, _, _, attempted, given, _) {
     attempted == step and given.map(reading => reading.checksum.path) == step.inputs
   }
 
   // A step is run if there's a cause, and only then.
-  claim before attempt.run(_, _, _, _, _, _) {
+  claim before attempt.run(_, _, _, _, _, _, _) {
     last receipt.causes returned found and not found.is_empty()
   }
 
@@ -99,7 +99,7 @@ fn Build.bring_up_to_date(edit self, step: Step) -> Receipt {
   }
 
   // It runs only on the bytes that its inputs' steps finished with.
-  claim before attempt.run(_, _, _, _, _, given) {
+  claim before attempt.run(_, _, _, _, _, given, _) {
     every reading in given {
       if (old @plan.makers).has(reading.checksum.path) {
         (old @finished).get(reading.checksum.path) == reading.checksum.sha256
@@ -121,7 +121,8 @@ fn Build.bring_up_to_date(edit self, step: Step) -> Receipt {
   }
 
   report.progress("{step.name}: running, because {causes.map(cause => cause.message()).join("; ")}")
-  earned = attempt.run(@project, @lock, edit @watch, edit @reader, step, readings)
+  earned =
+    attempt.run(@project, @lock, edit @watch, edit @reader, step, readings, surveyed.readings)
   @reader.forget_outputs()
   report.progress("{step.name}: installed {list_outputs(earned, saved)}")
   earned

@@ -1,16 +1,17 @@
 // Stands in for bash on a simulated machine. A command is a list of these, with ; between them:
 //
-//     join OUTPUT    writes the inputs, one after another, to the staged output
-//     size OUTPUT    writes their total size there
-//     put PATH TEXT  writes to a file of the project, which a command shouldn't do
-//     time OUTPUT    writes the time there, in milliseconds
-//     mode OUTPUT N  sets the staged output's mode, in octal
-//     swap A B       exchanges two files, folders or links, by three renames
-//     link OUTPUT TO makes a symbolic link there
-//     list WORD...   writes the words to $DEPS as one line, if the step has deps
-//     copy-list PATH copies a file to $DEPS
-//     sleep          waits for a second
-//     fail           exits with 3
+//     join OUTPUT      writes the inputs, one after another, to the staged output
+//     cat PATH OUTPUT  copies any file there
+//     size OUTPUT      writes their total size there
+//     put PATH TEXT    writes to a file of the project, which a command shouldn't do
+//     time OUTPUT      writes the time there, in milliseconds
+//     mode OUTPUT N    sets the staged output's mode, in octal
+//     swap A B         exchanges two files, folders or links, by three renames
+//     link OUTPUT TO   makes a symbolic link there
+//     list WORD...     writes the words to $DEPS as one line, if the step has deps
+//     copy-list PATH   copies a file to $DEPS
+//     sleep            waits for a second
+//     fail             exits with 3
 import file_details
 import io
 import system
@@ -41,6 +42,7 @@ fn interpret(line: Str, inputs: [Text]) -> u8 {
   for command in line.split(';') {
     match command.words().list() {
       ["join", output] => write_slowly("{stage}/{output}", joined(inputs))
+      ["cat", path, output] => write_slowly("{stage}/{output}", joined([path]))
       ["size", output] => write_slowly("{stage}/{output}", "{joined(inputs).size}")
       ["put", path, text] => write_slowly(path, text)
       ["time", output] => write_slowly("{stage}/{output}", "{Clock.now().ms()}")

@@ -6,6 +6,7 @@ import ./reader { Reader }
 import ./receipt { Checksum, FoundInput, State }
 import ./routes { Route }
 import ./staging
+import ./stamps { Stamp }
 import ./wholefile { Step }
 
 // Why a step's list can't be accepted.
@@ -101,7 +102,7 @@ fn read_listed(edit reader: Reader, step: Step, declared: Set<Text>, listed: Str
 }
 
 // Reads the found inputs of a step whose commands have just ended.
-pub fn collect(project: io.Folder, edit reader: Reader, step: Step) -> List<Reading> {
+fn collect(project: io.Folder, edit reader: Reader, step: Step) -> List<Reading> {
   reader.forget_outputs()
   declared = Set.of(step.inputs)
   var found = Map<Text, Reading>()
@@ -115,4 +116,39 @@ pub fn collect(project: io.Folder, edit reader: Reader, step: Step) -> List<Read
   }
 
   found.values()
+}
+
+// Returns the found inputs of a step whose commands began at `start` and have just ended, and fails
+// if one has changed since. Those in `confirmed` and `recorded` were read before the commands, and
+// the former have been read again already.
+pub fn confirm(
+  project: io.Folder,
+  edit reader: Reader,
+  step: Step,
+  start: Stamp,
+  confirmed: [Reading],
+  recorded: [Reading],
+) -> List<Reading> {
+  declared = by_path(confirmed)
+  known = by_path(recorded)
+  var found = List<Reading>()
+  for latest in collect(project, edit reader, step) {
+    if declared.get(latest.checksum.path) is some(reading) {
+      found.push(reading)
+    } else if known.get(latest.checksum.path) is some(reading) {
+      inputs.confirm(reading)
+      found.push(reading)
+    } else {
+      // It's read again because its stamps were taken before its bytes.
+      inputs.expect_older(latest, start)
+      inputs.confirm(latest)
+      found.push(latest)
+    }
+  }
+
+  found
+}
+
+fn by_path(readings: [Reading]) -> Map<Text, Reading> {
+  Map.of(readings, reading => (reading.checksum.path, reading))
 }

@@ -120,6 +120,14 @@ pub fn confirm(before: Reading) {
   }
 }
 
+// Fails if an input that wasn't read beforehand has changed since `start`, or a link to it has.
+pub fn expect_older(reading: Reading, start: Stamp) {
+  now = Clock.now()
+  if reading.stamps.any(stamp => stamps.is_since(stamp, start, now)) {
+    fail Changed { path: reading.checksum.path }
+  }
+}
+
 // Returns each path in the project that an input comes to, at a link or at its end.
 pub fn places_in_project(path: Str) -> List<Text> {
   root = io.real_path(".")

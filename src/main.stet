@@ -26,6 +26,7 @@ claim never uses files except [
   inputs.expose_mapped_writes,
   shell.run,
   staging.prepare,
+  staging.next_tick,
   staging.install,
   staging.discard,
   staging.discard_leftovers,

@@ -884,3 +884,76 @@ test "a hard link stops being an output once that output is replaced" with scena
     expect ran.exit_code == 0 and ran.stdout.ends_with("gen: installed out/h\ns: up to date\n")
   })
 }
+
+fn changed(path: Str) -> Text { "input {path} changed while it ran, which voids the result" }
+
+// Sets up a step s that runs `command`, and then lists `path`. If it `is_recorded`, so did its last
+// run.
+fn with_step_finding(path: Str, is_recorded: Bool, command: Str, scene: fn()) {
+  with_project(() => {
+    for file in ["d/e/a", "other/e/a"] { write_file(file, file) }
+    main_host().run_function(() => {
+      file_details.make_symlink("d/a", "mid")
+      file_details.make_symlink("mid", "outer")
+      file_details.make_symlink("d/e", "current")
+    })
+
+    write_file("Wholefile", finding("size x; list x: {if is_recorded { path } else { "" }}"))
+    expect run_command("").exit_code == 0
+    write_file("Wholefile", finding("{command}; join x; list x: {path}"))
+    scene()
+  })
+}
+
+test "a found input that changes during a step voids the result, even if it's put back"
+    with scenarios {
+  (path, command) = each(
+    ("a", "put a new"),
+    ("a", "put a new; put a one"),
+    ("a", "put a new; sleep; put a one; sleep"),
+    ("a", "swap a b"),
+    ("a", "swap a b; swap a b"),
+    ("outer", "swap mid b; swap mid b"),
+    ("current/a", "swap current other; swap current other"),
+  )
+  with_step_finding(path, each(false, true), command, () => expect_refused(changed(path)))
+}
+
+test "a file that a step makes outside its staging folder can't be found" with scenarios {
+  with_step_finding("new", false, "put new 1", () => expect_refused(changed("new")))
+}
+
+test "a file that was saved just before a step, or is no longer listed, voids nothing"
+    with scenarios {
+  pause = each(0s, 1ms, 3ms)
+  with_found("x: b", () => {
+    wait(pause)
+    write_file(
+      "Wholefile",
+      "step t\nout y\nrun join y; put d/a new\n" + finding("put b new; join x; list x: a d/a"),
+    )
+    write_file("a", "new")
+    expect run_command("").exit_code == 0 and is_up_to_date()
+  })
+}
+
+test "whenever a found input is edited, the next build's output is right" with scenarios {
+  set_time_limit(120s)
+  operation = each(1..=150)
+  (is_recorded, is_put_back) = each((false, false), (false, true), (true, true))
+  with_project(() => {
+    write_file("Wholefile", finding("cat a x; list x: a"))
+    if is_recorded { expect run_command("").exit_code == 0 }
+    write_file("x", "old")
+    (_, edited) = sim.pause_at_file_operation(
+      operation,
+      1m,
+      () => run_command(""),
+      _ => { write_file("a", "new") },
+    )
+    if operation == 150 { expect edited is none }  // So no operation was left out.
+    if is_put_back { write_file("a", "one") }
+    expect run_command("").exit_code == 0
+    expect read_file("x") == read_file("a")
+  })
+}

@@ -1,6 +1,9 @@
 // A step's staging folder, where its commands write, and from which its outputs are installed.
 import file_details
 import io
+import system { FileTime }
+import tasks
+import ./stamps { Stamp }
 import ./wholefile { Step, state_folder }
 
 const stages = "{state_folder}/stage"
@@ -25,6 +28,22 @@ pub fn prepare(project: io.Folder, step: Step) {
 // the place of $DEPS, which has to have been read.
 pub fn leave_mark(project: io.Folder, step: Step) {
   prepare(project, Step { name: "{step.name}/{state_folder}", outputs: ["unused"] })
+}
+
+fn touch(project: io.Folder, folder: Str) -> Stamp {
+  file_details.set_metadata(project, folder, modified: FileTime.of(Clock.now()))
+  stamps.of(file_details.metadata_in(project, folder) else fail project.error(folder, :missing))
+}
+
+// Returns a stamp whose time is after every change so far, and not after any that's to come. The
+// clock for files lags behind the real one, so this touches the staging folder until that ticks.
+pub fn next_tick(project: io.Folder, step: Step) -> Stamp {
+  before = touch(project, folder_of(step))
+  loop {
+    is_overdue = stamps.have_settled([before])
+    now = touch(project, folder_of(step))
+    if now != before or is_overdue or tasks.sleep(1ms) is not :woke { return now }
+  }
 }
 
 // Moves each output into place. Each move is atomic, but a kill can come between two of them.

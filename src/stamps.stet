@@ -36,3 +36,26 @@ pub fn settle(taken: [Stamp]) {
   waits = taken.map(stamp => time_to_next_tick(stamp.changed, now))
   if waits.max() is some(longest) and longest > 0s { _ = tasks.sleep(longest) }
 }
+
+// A time that's further ahead than this is from before the clock was set back, and not from a step.
+const max_clock_lead = 1m
+
+// How far a disk may have rounded this time down. exFAT keeps hundredths of a second.
+fn max_rounding(changed: FileTime) -> Duration {
+  if changed.subsecond_nanos == 0 {
+    2s
+  } else if changed.subsecond_nanos % 10_000_000 == 0 {
+    10ms
+  } else {
+    0s
+  }
+}
+
+// Whether a stamp may be from a change that was made after `start`, which is from
+// staging.next_tick.
+pub fn is_since(stamp: Stamp, start: Stamp, now: Moment) -> Bool {
+  if stamp.changed.moment() - now > max_clock_lead { return false }
+  stamp.changed >= start.changed
+    or (stamp.device != start.device
+      and start.changed.moment() - stamp.changed.moment() < max_rounding(stamp.changed))
+}

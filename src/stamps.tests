@@ -18,6 +18,28 @@ test "a time in whole seconds may be from a coarse clock" {
 
 test "a file from the future costs one tick" { expect wait_at(9_999_999_001, 0) == 20ms }
 
+fn stamp(device: Int, ms: Int) -> Stamp {
+  Stamp { device, inode: 1, changed: FileTime.of(Moment.from_ms(ms)) }
+}
+
+test "a change counts from the tick that a step starts in, allowing for another disk's rounding" {
+  (device, ms, expected) = each(
+    (1, 7_004, false),
+    (1, 7_005, true),
+    (1, 7_000, false),
+    (2, 7_004, false),
+    (2, 7_005, true),
+    (2, 6_000, true),
+    (2, 5_000, false),
+    (2, 6_990, false),
+    (1, 30_000, true),
+    (1, 9_999_999_001, false),
+  )
+  expect is_since(stamp(device, ms), stamp(1, 7_005), Moment.from_ms(8_000)) == expected
+}
+
+expect is_since(stamp(2, 7_010), stamp(1, 7_015), Moment.from_ms(8_000))
+
 test "a stamp tells apart two files that differ in device, inode or change time"
     with Fs, Disk, FileInfo, FileControl = FakeDisk.new() {
   Fs.files["a"] = []
