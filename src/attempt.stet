@@ -8,10 +8,11 @@ import ./inputs { Reading }
 import ./reader { Reader }
 import ./receipt { Made, Receipt }
 import ./receipt_files
+import ./routes
 import ./shell
 import ./staging
 import ./stamps { Stamp }
-import ./wholefile { Step }
+import ./wholefile { Step, state_folder }
 
 pub data NotWritten { output: Text }
 
@@ -38,6 +39,21 @@ fn read_staged(project: io.Folder, step: Step) -> List<Made> {
   }
 
   staged
+}
+
+fn expect_unmoved(readings: [Reading], moved: Set<Text>) {
+  for reading in readings {
+    if reading.folders.any(folder => moved.has(folder)) {
+      fail inputs.Changed { path: reading.checksum.path }
+    }
+  }
+}
+
+// Watching these covers the folders that a new found input is likeliest to be in, and that other
+// work is likeliest to change: those in the project's own folder, and those on the way to it.
+fn likely_folders(step: Step, root: Str) -> List<Text> {
+  if not step.has_deps { return [] }
+  routes.of(state_folder).folders + routes.of("{root}/{state_folder}").folders
 }
 
 // Runs the step, and installs its outputs. If a command fails, or an input is no longer as it was
@@ -112,7 +128,7 @@ pub fn run(
 
   staging.prepare(project, step)
   known = readings + recorded
-  watch.start(known.flat_map(reading => reading.folders))
+  watch.start(known.flat_map(reading => reading.folders) + likely_folders(step, reader.root))
   inputs.settle(known)
   start: Stamp? = if step.has_deps { staging.next_tick(project, step) } else { none }
   tasks.cancel_when_with(
@@ -130,10 +146,9 @@ pub fn run(
 
   // This comes last, since a folder could be put back just before its input was confirmed.
   moved = watch.moved(project, step)
-  for reading in readings + found {
-    if reading.folders.any(folder => moved.has(folder)) {
-      fail inputs.Changed { path: reading.checksum.path }
-    }
+  expect_unmoved(readings + found, moved)
+  if start is some(tick) {
+    expect_unmoved(found, watch.moved_unforeseen(found.flat_map(reading => reading.folders), tick))
   }
 
   // The old receipt stays until the end. A mix of old and new outputs doesn't match it.

@@ -26,7 +26,8 @@ data Folder {
 pub type FolderWatch {
   watcher: unix.Watcher?,
   folders: Map<Text, Folder> = Map(),
-  is_moved: Map<Entry, Bool> = Map(),
+  watch_ids: Map<Text, Int> = Map(),   // Of their parents.
+  is_moved: Map<Entry, Bool> = Map(),  // For those folders, and any beside them that has moved.
   has_lost_events: Bool = false,
 }
 
@@ -35,6 +36,10 @@ pub fn FolderWatch.new() -> FolderWatch {
 }
 
 fn parent_of(path: Str) -> Text { "{path.cut_last('/').0}/." }
+
+fn name_of(path: Str) -> List<u8> {
+  system.raw_name_bytes(path.cut_last('/').1 else panic("a route's folder has a parent"))
+}
 
 fn stamp_at(path: Str) -> Stamp? {
   stamps.of(try file_details.metadata(system.any_path(path), follow: false))
@@ -53,19 +58,22 @@ fn FolderWatch.remove(self, id: Int) {
 // with parents first, so that a swap can't put a watch on the wrong folder unnoticed.
 pub fn FolderWatch.start(edit self, paths: [Text]) {
   // New watches get new ids, so an event that's left from the last step matches no entry.
-  for id in Set.of(@is_moved.map((entry, _) => entry.watch_id)) { @remove(id) }
+  for id in Set.of(@watch_ids.values()) { @remove(id) }
   @folders = Map()
+  @watch_ids = Map()
   @is_moved = Map()
   @has_lost_events = false
 
   var deciding = List<Stamp>()
   for path in paths {
     if @folders.has(path) { continue }
-    name = system.raw_name_bytes(path.cut_last('/').1 else panic("a route's folder has a parent"))
-    entry = @add(parent_of(path)).map(watch_id => Entry { watch_id, name })
+    entry = @add(parent_of(path)).map(watch_id => Entry { watch_id, name: name_of(path) })
     folder = Folder { entry, own: stamp_at(path), parent: stamp_at(parent_of(path)) }
     match entry {
-      some(watched) => @is_moved[watched] = false
+      some(watched) => {
+        @watch_ids[parent_of(path)] = watched.watch_id
+        @is_moved[watched] = false
+      }
       none => deciding.extend([folder.own, folder.parent].filter_map(stamp => stamp))
     }
 
@@ -90,7 +98,8 @@ fn FolderWatch.read_events(edit self) -> List<unix.Change>? {
   for change in changes {
     entry = Entry { watch_id: change.id, name: change.name }
     match change.kind {
-      :created | :removed | :moved_away | :moved_here => if @is_moved.has(entry) {
+      :created | :removed | :moved_away | :moved_here => if change.is_folder
+          or @is_moved.has(entry) {
         @is_moved[entry] = true
       }
       :events_lost => @has_lost_events = true
@@ -142,4 +151,26 @@ pub fn FolderWatch.moved(edit self, project: io.Folder, step: Step) -> Set<Text>
 // A move changes both the folder's stamp and its parent's.
 fn has_both_stamps_changed(path: Str, folder: Folder) -> Bool {
   stamp_at(path) != folder.own and stamp_at(parent_of(path)) != folder.parent
+}
+
+// Returns those of these folders that weren't given to `start`, and may have been moved since the
+// step began at `tick`. It has to follow `moved`, which reads the events.
+pub fn FolderWatch.moved_unforeseen(self, paths: [Text], tick: Stamp) -> Set<Text> {
+  var moved = Set<Text>()
+  for path in Set.of(paths) {
+    if @folders.has(path) { continue }
+    has_moved = if @watch_ids.get(parent_of(path)) is some(watch_id) and not @has_lost_events {
+      @is_moved.get(Entry { watch_id, name: name_of(path) }) == true
+    } else {
+      has_changed_since(path, tick) and has_changed_since(parent_of(path), tick)
+    }
+
+    if has_moved { moved.add(path) }
+  }
+
+  moved
+}
+
+fn has_changed_since(path: Str, tick: Stamp) -> Bool {
+  stamps.is_since(stamp_at(path) else return true, tick, Clock.now())
 }

@@ -915,6 +915,7 @@ test "a found input that changes during a step voids the result, even if it's pu
     ("a", "swap a b; swap a b"),
     ("outer", "swap mid b; swap mid b"),
     ("current/a", "swap current other; swap current other"),
+    ("current/a", "swap current other"),
   )
   with_step_finding(path, each(false, true), command, () => expect_refused(changed(path)))
 }
@@ -939,7 +940,7 @@ test "a file that was saved just before a step, or is no longer listed, voids no
 
 test "whenever a found input is edited, the next build's output is right" with scenarios {
   set_time_limit(120s)
-  operation = each(1..=150)
+  operation = each(1..=200)
   (is_recorded, is_put_back) = each((false, false), (false, true), (true, true))
   with_project(() => {
     write_file("Wholefile", finding("cat a x; list x: a"))
@@ -951,9 +952,67 @@ test "whenever a found input is edited, the next build's output is right" with s
       () => run_command(""),
       _ => { write_file("a", "new") },
     )
-    if operation == 150 { expect edited is none }  // So no operation was left out.
+    if operation == 200 { expect edited is none }  // So no operation was left out.
     if is_put_back { write_file("a", "one") }
     expect run_command("").exit_code == 0
     expect read_file("x") == read_file("a")
+  })
+}
+
+test "a folder that's swapped on the way to a found input voids the result" with scenarios {
+  (path, swap) = each(
+    ("d/a", "swap d other"),
+    ("d/e/a", "swap d/e other/e"),
+    ("/here/d/e/a", "swap d other"),
+    ("../here/d/e/../a", "swap d/e other/e"),
+    ("outer", "swap d other"),
+  )
+  afterward = each("size x", swap, "{swap}; put d/new 1; put d/e/new 1")
+  max_watches: Int? = each(none, 0)
+  with_step_finding(path, each(false, true), "{swap}; {afterward}", () => {
+    limit_watches(max_watches)
+    expect_refused(changed(path))
+  })
+}
+
+test "other work voids a found input only in an unwatched folder and its parent at once"
+    with scenarios {
+  (path, command, is_like_swap) = each(
+    ("d/a", "put new 1; put d/new 1; put /new 1; swap other b", false),
+    ("/here/d/a", "put new 1; put d/new 1; put /new 1", false),
+    ("d/e/a", "put new 1; put d/e/new 1", false),
+    ("d/e/a", "put new 1; put d/new 1", false),
+    ("d/e/a", "put d/new 1; put d/e/new 1", true),
+  )
+  is_recorded = each(false, true)
+  with_step_finding(path, is_recorded, command, () => {
+    if is_like_swap and not is_recorded {
+      expect_refused(changed(path))
+    } else {
+      expect run_command("").exit_code == 0 and is_up_to_date()
+    }
+  })
+}
+
+test "whenever a folder is swapped, no receipt credits a found input with another's bytes"
+    with scenarios {
+  set_time_limit(120s)
+  command = each("cat d/e/a x", "cat d/e/a x; swap d/e other/e", "swap d/e other/e; cat d/e/a x")
+  operation = each(1..=240)
+  with_project(() => {
+    for path in ["d/e/a", "other/e/a"] { write_file(path, path) }
+    write_file("Wholefile", finding("{command}; list x: d/e/a"))
+    (_, swapped) = sim.pause_at_file_operation(
+      operation,
+      1m,
+      () => run_command(""),
+      _ => main_host().run_function(() => fake_shell.swap_names("d/e", "other/e") catch _ {}),
+    )
+    if operation == 240 { expect swapped is none }  // So no operation was left out.
+    if read_file(".whole/receipts/s") is some(saved) {
+      expect receipt.decode(saved) is :found(copied)
+        and copied.found is some([input])
+        and input.sha256 == copied.outputs[0].sha256
+    }
   })
 }
