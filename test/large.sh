@@ -27,6 +27,15 @@ build 0
 says "1: installed 1 (same as before)"
 [ "$(grep -c 'up to date$' log)" = $((steps + 1)) ] || die "too much was run: $(cat log)"
 
+# The same inputs, found and not declared.
+printf 'step find\nout found\ndeps\nrun echo x: many/* > "$DEPS"; : > "$OUT"\n' >> Wholefile
+build 0 find
+build 0 find
+says "find: up to date"
+echo new > many/7
+build 0 find
+says "find: running, because input many/7 changed"
+
 truncate -s -1 big
 build 0 big
 says "big: running, because output big doesn't match its receipt"
