@@ -81,3 +81,8 @@ None.
 - A found input counts as an output if it's a hard link to one, or if that output is missing or is
   the step's own. A declared input that's a hard link to an output counts as a source.
 - When `deps` is removed, what the receipt recorded still gives its causes.
+- A newly found input voids its step if it changed in the minute before the step began and a program
+  still has it open for writing, since a write through a memory map might not show. The reason is
+  `input PATH is open for writing, and may have changed while it ran`.
+- A step with `deps` starts up to one tick of the disk's clock late, which is 10 ms at most, or 2 s on
+  a file system with coarse times.

@@ -17,6 +17,10 @@ pub data Reading {
 }
 
 pub data Changed { path: Text }
+pub data MayBeMapped { path: Text }
+
+// Linux saves a written page within about 35 s, unless it's been told to wait longer.
+const max_unsaved = 1m
 
 // This is none if Linux won't say, as for another user's file. It never says of a link.
 fn is_open_for_writing(path: Path) -> Bool? {
@@ -122,10 +126,14 @@ pub fn confirm(before: Reading) {
 
 // Fails if an input that wasn't read beforehand has changed since `start`, or a link to it has.
 pub fn expect_older(reading: Reading, start: Stamp) {
+  path = reading.checksum.path
   now = Clock.now()
-  if reading.stamps.any(stamp => stamps.is_since(stamp, start, now)) {
-    fail Changed { path: reading.checksum.path }
-  }
+  if reading.stamps.any(stamp => stamps.is_since(stamp, start, now)) { fail Changed { path } }
+
+  // Its pages weren't saved first, so a recent writer may have gone on through a memory map unseen.
+  own = reading.stamps.last() else panic("a reading has its file's stamp")
+  is_recent = start.changed.moment() - own.changed.moment() < max_unsaved
+  if is_recent and is_open_for_writing(system.any_path(path)) == true { fail MayBeMapped { path } }
 }
 
 // Returns each path in the project that an input comes to, at a link or at its end.

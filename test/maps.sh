@@ -32,6 +32,28 @@ build 1
 says "s: failed, because input a changed while it ran, which voids the result"
 holds x old
 
+# A found input can't be synced before the run that first finds it, but it can once it's recorded.
+printf 'step s\nout x\ndeps\nrun sh hook; cp f "$OUT"; echo "x: f" > "$DEPS"\n' > Wholefile
+echo './put two' > hook
+ln -s a f
+./put one
+build 1
+grep -q '^s: failed, because input f .*changed while it ran' log || die "$(cat log)"
+holds x old
+
+: > hook
+ln -sf hook f
+build 0
+ln -sf a f
+./put one
+build 0
+holds x one
+echo './put two; ./put one' > hook
+./put one
+echo old > x
+build 1
+says "s: failed, because input f changed while it ran, which voids the result"
+
 # Wherever a write falls in a build, and however the file is named, a step that finishes has an
 # output that was made from what its input holds.
 ln -s a link
