@@ -1016,3 +1016,59 @@ test "whenever a folder is swapped, no receipt credits a found input with anothe
     }
   })
 }
+
+table Header | path: Str {
+  a          | "a"
+  b          | "b"
+  deep       | "d/a"
+}
+
+type HeaderEvent = write(Header, Contents) | remove(Header) | relist(Header, Header) | build
+
+test "a step runs just when a file that its last finished run listed differs" (
+  events: [HeaderEvent; 12],
+) with scenarios {
+  with_found("x: a b", () => {
+    var listed: List<Text> = ["a", "b"]
+    var saw = listed.map(path => (path, read_file(path)))
+    for event in events {
+      match event {
+        :write(header, contents) => write_file(header.path, contents.text)
+        :remove(header) => remove_file(header.path)
+        :relist(first, second) => {
+          listed = if first == second { [first.path] } else { [first.path, second.path] }
+          write_file("list", "x: {first.path} {second.path}")
+        }
+        :build => {
+          causes = saw.filter(((path, had)) => read_file(path) != had).map(((path, _)) => {
+            "input {path} {if read_file(path) is none { "is missing" } else { "changed" }}"
+          })
+
+          if causes.is_empty() {
+            expect is_up_to_date()
+          } else if listed.first_where(path => read_file(path) is none) is some(gone) {
+            expect_refused("$DEPS names {gone}, which isn't a file")
+          } else {
+            expect run_command("") == ran_because(causes.join("; "))
+            saw = listed.map(path => (path, read_file(path)))
+          }
+        }
+      }
+    }
+  })
+}
+
+test "after any crash or fault, a step with a found input is put right" with scenarios {
+  set_time_limit(120s)
+  is_put_back = each(false, true)
+  with_project(() => {
+    write_file("Wholefile", finding("cat d/a x; list x: b d/a"))
+    expect run_command("").exit_code == 0
+    write_file("d/a", "longer")
+    ran = simulate(() => run_command(""))
+    expect read_file("x") == "longer" or (ran.exit_code != 0 and read_file("x") == "one")
+    if is_put_back { write_file("d/a", "one") }
+    expect run_command("").exit_code == 0 and read_file("x") == read_file("d/a")
+    expect is_up_to_date() and not has_staged_files()
+  })
+}
