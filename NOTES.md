@@ -76,8 +76,8 @@ None.
 - A listed path is in the staging folder if it ends up there, even if the file is gone. One that only
   passes through, by a link or `..`, is a found input, and is spelled as it stands once it has left.
 - A found input that I'm no longer allowed to read is a cause too: `input PATH can't be read`.
-- A recorded input that the new run doesn't list may change during that run. One that's listed and
-  then removed "isn't a file", unless it's declared too.
+- A recorded input that the new run doesn't list may change during that run. If it's listed and
+  was removed, it "changed while it ran", while a newly found one "isn't a file".
 - A found input counts as an output if it's a hard link to one, or if that output is missing or is
   the step's own. A declared input that's a hard link to an output counts as a source.
 - When `deps` is removed, what the receipt recorded still gives its causes.

@@ -91,31 +91,32 @@ fn enters(route: Route, folder: Str, root: Str) -> Bool {
   route.folders.any(entered => routes.in_project(entered, root) == folder)
 }
 
-// Returns none if the path is to be ignored.
-fn read_listed(edit reader: Reader, step: Step, declared: Set<Text>, listed: Str) -> Reading? {
+// Returns the found input that a listed path stands for, or none if it's to be ignored.
+fn admit(edit reader: Reader, step: Step, declared: Set<Text>, listed: Str) -> Text? {
   route = routes.of(listed)
   if reader.undeclared_maker(route, declared) is some(maker) {
     fail Refusal.undeclared(listed, maker)
   }
 
-  reader.read(try lasting_path(listed, route, reader.root, step))
+  lasting_path(listed, route, reader.root, step)
 }
 
-// Reads the found inputs of a step whose commands have just ended.
-fn collect(project: io.Folder, edit reader: Reader, step: Step) -> List<Reading> {
-  reader.forget_outputs()
-  declared = Set.of(step.inputs)
-  var found = Map<Text, Reading>()
-  for listed in read_list(project, step) {
-    reading = read_listed(edit reader, step, declared, listed) catch io.Error(error) {
-      if means_no_file(error) { fail Refusal.not_a_file(listed) }
-      fail error
-    }
-
-    if reading is some(kept) { found[kept.checksum.path] = kept }
+// Returns a found input as it's been since `start`, or fails. A recorded one was read `before`
+// that.
+fn read_unchanged(edit reader: Reader, path: Str, before: read Reading?, start: Stamp) -> Reading {
+  if before is some(reading) {
+    inputs.confirm(reading)
+    return reading
   }
 
-  found.values()
+  reading = reader.read(path)
+  inputs.expect_older(reading, start)
+  inputs.confirm(reading)  // Its stamps were taken before its bytes were read.
+  reading
+}
+
+fn by_path(readings: [Reading]) -> Map<Text, Reading> {
+  Map.of(readings, reading => (reading.checksum.path, reading))
 }
 
 // Returns the found inputs of a step whose commands began at `start` and have just ended, and fails
@@ -129,26 +130,21 @@ pub fn confirm(
   confirmed: [Reading],
   recorded: [Reading],
 ) -> List<Reading> {
-  declared = by_path(confirmed)
-  known = by_path(recorded)
-  var found = List<Reading>()
-  for latest in collect(project, edit reader, step) {
-    if declared.get(latest.checksum.path) is some(reading) {
-      found.push(reading)
-    } else if known.get(latest.checksum.path) is some(reading) {
-      inputs.confirm(reading)
-      found.push(reading)
-    } else {
-      // It's read again because its stamps were taken before its bytes.
-      inputs.expect_older(latest, start)
-      inputs.confirm(latest)
-      found.push(latest)
+  reader.forget_outputs()
+  declared = Set.of(step.inputs)
+  (unchanged, known) = (by_path(confirmed), by_path(recorded))
+  var found = Map<Text, Reading>()
+  for listed in read_list(project, step) {
+    {
+      if admit(edit reader, step, declared, listed) is some(path) {
+        found[path] =
+          unchanged.get(path) else read_unchanged(edit reader, path, known.get(path), start)
+      }
+    } catch io.Error(error) {
+      if means_no_file(error) { fail Refusal.not_a_file(listed) }
+      fail error
     }
   }
 
-  found
-}
-
-fn by_path(readings: [Reading]) -> Map<Text, Reading> {
-  Map.of(readings, reading => (reading.checksum.path, reading))
+  found.values()
 }

@@ -49,6 +49,10 @@ build 0
 finding 'touch new d/newer ../new; : > "$OUT"' "d/e/h $PWD/h"
 build 0
 
+finding 'rm h; : > "$OUT"' "$PWD/h"
+fails "input $PWD/h changed while it ran, which voids the result"
+echo back > h
+
 mkfifo pipe
 for path in pipe /dev/null h/ "$(printf '%0300d' 0)"; do
   finding ': > "$OUT"' "$path"
