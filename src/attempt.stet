@@ -26,6 +26,7 @@ spec fn was_staged(step: Step, made: Made) -> Bool {
 }
 
 fn read_staged(project: io.Folder, step: Step) -> List<Made> {
+  claim if succeeds { result.map(made => made.path) == step.outputs }
   claim if succeeds {
     every made in result { was_staged(step, made) }
   }
@@ -42,6 +43,12 @@ fn read_staged(project: io.Folder, step: Step) -> List<Made> {
 }
 
 fn expect_unmoved(readings: [Reading], moved: Set<Text>) {
+  claim if succeeds {
+    every reading in readings {
+      every folder in reading.folders { not moved.has(folder) }
+    }
+  }
+
   for reading in readings {
     if reading.folders.any(folder => moved.has(folder)) {
       fail inputs.Changed { path: reading.checksum.path }
@@ -81,12 +88,51 @@ pub fn run(
 
   claim before shell.run(_, _, _, _) { inputs.confirm never called }
 
+  // A step with deps has its found inputs confirmed too, after the last command, against a time
+  // from before the first. They're what its receipt records.
+  claim before staging.next_tick(_, _) { shell.run never called }
+  claim before shell.run(_, _, _, _) { found_inputs.confirm never called }
+  claim before found_inputs.confirm(_, _, listing, tick, confirmed, earlier) {
+    listing == step
+      and staging.next_tick returned tick
+      and confirmed == readings
+      and earlier == recorded
+      and FolderWatch.moved never called
+  }
+
+  claim before staging.install(_, _) {
+    if step.has_deps {
+      last found_inputs.confirm returned found
+        and last FolderWatch.moved returned moved
+        and last FolderWatch.moved_unforeseen returned unforeseen
+        and every reading in found {
+          every folder in reading.folders { not moved.has(folder) and not unforeseen.has(folder) }
+        }
+    }
+  }
+
+  claim before FolderWatch.moved_unforeseen(_, asked, tick) {
+    FolderWatch.moved returned _
+      and staging.next_tick returned tick
+      and last found_inputs.confirm returned found
+      and asked == found.flat_map(reading => reading.folders)
+  }
+
+  claim if succeeds {
+    match result.found {
+      some(sums) => step.has_deps
+        and last found_inputs.confirm returned found
+        and sums == found.map(reading => reading.checksum)
+      none => not step.has_deps
+    }
+  }
+
   // No command starts while a change could go unseen: every input's stamps have settled, and every
   // folder on the way to one is being watched.
   claim before shell.run(_, _, _, _) {
-    inputs.settle(readings) returned _
+    (any inputs.settle(settled) returned _ { settled == readings + recorded })
       and any FolderWatch.start(_, watched) returned _ {
-        every reading in readings {
+        every reading in readings + recorded {
           every folder in reading.folders { watched.has(folder) }
         }
       }
@@ -146,8 +192,9 @@ pub fn run(
 
   // This comes last, since a folder could be put back just before its input was confirmed.
   moved = watch.moved(project, step)
-  expect_unmoved(readings + found, moved)
+  expect_unmoved(readings, moved)
   if start is some(tick) {
+    expect_unmoved(found, moved)
     expect_unmoved(found, watch.moved_unforeseen(found.flat_map(reading => reading.folders), tick))
   }
 

@@ -79,6 +79,22 @@ fn Build.bring_up_to_date(edit self, step: Step) -> Receipt {
       }
   }
 
+  // It covers every found input that the receipt records, each by the bytes that it has now.
+  claim before receipt.causes(saved, _, _, _, found, _) {
+    (if saved is :found(earlier) and earlier.found is some(recorded) {
+      found.map(input => input.recorded) == recorded
+    } else {
+      found.is_empty()
+    })
+      and every input in found {
+        if input.now is :file(sha256) {
+          any inputs.read(path, _) returned reading {
+            path == input.recorded.path and reading.checksum.sha256 == sha256
+          }
+        }
+      }
+  }
+
   // What stands is that receipt, or the one that a run has just earned.
   claim if succeeds {
     attempt.run returned result

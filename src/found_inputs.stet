@@ -34,6 +34,18 @@ fn means_no_file(error: io.Error) -> Bool {
 pub data Survey { inputs: List<FoundInput> = [], readings: List<Reading> = [] }
 
 pub fn survey(edit reader: Reader, step: Step, recorded: [Checksum]) -> Survey {
+  // None is left out, and none is given a checksum that wasn't just read from its path.
+  claim if succeeds { result.inputs.map(input => input.recorded) == recorded }
+  claim if succeeds {
+    every input in result.inputs {
+      if input.now is :file(sha256) {
+        any inputs.read(path, _) returned reading {
+          path == input.recorded.path and reading.checksum.sha256 == sha256
+        }
+      }
+    }
+  }
+
   declared = Set.of(step.inputs)
   var surveyed = Survey {}
   for input in recorded {
@@ -56,6 +68,10 @@ pub fn survey(edit reader: Reader, step: Step, recorded: [Checksum]) -> Survey {
 }
 
 fn read_list(project: io.Folder, step: Step) -> List<Text> {
+  claim before io.Folder.read(_, path, _) { path == staging.list_path(step) }
+  claim before make_rules.parse(contents) { io.Folder.read returned contents }
+  claim if succeeds { make_rules.parse returned result }
+
   path = staging.list_path(step)
   if project.stat(path)?.kind != :file { fail Refusal.not_written }
   contents = project.read(path)
@@ -93,6 +109,19 @@ fn enters(route: Route, folder: Str, root: Str) -> Bool {
 
 // Returns the found input that a listed path stands for, or none if it's to be ignored.
 fn admit(edit reader: Reader, step: Step, declared: Set<Text>, listed: Str) -> Text? {
+  // Every path is checked for an undeclared output, even one that's then ignored.
+  claim if succeeds {
+    any routes.of(path) returned followed {
+      path == listed
+        and any Reader.undeclared_maker(_, checked, allowed) returned maker {
+          checked == followed and allowed == declared and maker is none
+        }
+    }
+  }
+
+  // Only a path that enters the staging folder is ignored or respelled.
+  claim if succeeds { result == listed or enters returned true }
+
   route = routes.of(listed)
   if reader.undeclared_maker(route, declared) is some(maker) {
     fail Refusal.undeclared(listed, maker)
@@ -104,6 +133,13 @@ fn admit(edit reader: Reader, step: Step, declared: Set<Text>, listed: Str) -> T
 // Returns a found input as it's been since `start`, or fails. A recorded one was read `before`
 // that.
 fn read_unchanged(edit reader: Reader, path: Str, before: read Reading?, start: Stamp) -> Reading {
+  claim if succeeds {
+    inputs.confirm(result) returned _ and match before {
+      some(reading) => result == reading
+      none => result.checksum.path == path and inputs.expect_older(result, start) returned _
+    }
+  }
+
   if before is some(reading) {
     inputs.confirm(reading)
     return reading
@@ -116,7 +152,22 @@ fn read_unchanged(edit reader: Reader, path: Str, before: read Reading?, start: 
 }
 
 fn by_path(readings: [Reading]) -> Map<Text, Reading> {
+  claim every path, reading in result { reading.checksum.path == path and readings.has(reading) }
+
   Map.of(readings, reading => (reading.checksum.path, reading))
+}
+
+// Whether it was read again unchanged, and was either read before the commands or is older than
+// them.
+spec fn is_vouched_for(
+  reading: Reading,
+  start: Stamp,
+  confirmed: [Reading],
+  recorded: [Reading],
+) -> Bool {
+  confirmed.has(reading)
+    or (inputs.confirm(reading) returned _
+      and (recorded.has(reading) or inputs.expect_older(reading, start) returned _))
 }
 
 // Returns the found inputs of a step whose commands began at `start` and have just ended, and fails
@@ -130,11 +181,40 @@ pub fn confirm(
   confirmed: [Reading],
   recorded: [Reading],
 ) -> List<Reading> {
+  // No listed path is left out, unless it's to be ignored.
+  claim if succeeds {
+    last read_list returned list and every listed in list {
+      any admit(_, _, _, given) returned admitted {
+        given == listed
+          and if admitted is some(path) {
+            any reading in result { reading.checksum.path == path }
+          }
+      }
+    }
+  }
+
+  claim before admit(_, _, allowed, _) {
+    every path in allowed { step.inputs.has(path) }
+  }
+
+  claim if succeeds {
+    every reading in result { is_vouched_for(reading, start, confirmed, recorded) }
+  }
+
   reader.forget_outputs()
   declared = Set.of(step.inputs)
   (unchanged, known) = (by_path(confirmed), by_path(recorded))
   var found = Map<Text, Reading>()
-  for listed in read_list(project, step) {
+  paths = read_list(project, step)
+  for at, listed in paths {
+    invariant every path, reading in found { reading.checksum.path == path }
+    invariant every _, reading in found { is_vouched_for(reading, start, confirmed, recorded) }
+    invariant every done in paths[..at] {
+      any admit(_, _, _, given) returned admitted {
+        given == done and if admitted is some(path) { found.has(path) }
+      }
+    }
+
     {
       if admit(edit reader, step, declared, listed) is some(path) {
         found[path] =

@@ -126,6 +126,11 @@ pub fn confirm(before: Reading) {
 
 // Fails if an input that wasn't read beforehand has changed since `start`, or a link to it has.
 pub fn expect_older(reading: Reading, start: Stamp) {
+  claim if succeeds {
+    last Clock.now returned now
+      and every stamp in reading.stamps { not stamps.is_since(stamp, start, now) }
+  }
+
   path = reading.checksum.path
   now = Clock.now()
   if reading.stamps.any(stamp => stamps.is_since(stamp, start, now)) { fail Changed { path } }

@@ -18,6 +18,10 @@ pub fn Reader.new(project: io.Folder, makers: Map<Text, Text>) -> Reader {
 }
 
 pub fn Reader.read(edit self, path: Str) -> Reading {
+  claim if succeeds {
+    inputs.read(path, _) returned result and result.checksum.path == path
+  }
+
   reading = inputs.read(path, @latest.get(path))
   @latest[path] = reading
   reading
@@ -45,6 +49,14 @@ fn Reader.outputs_linked_to(edit self, file: FileId) -> List<Text> {
 
 // If the route comes to an output that isn't `declared`, returns the name of that output's step.
 pub fn Reader.undeclared_maker(edit self, route: Route, declared: Set<Text>) -> Text? {
+  claim if succeeds and result is none {
+    every place in route.spellings + [route.end] {
+      if routes.in_project(place, @root) is some(output) and @makers.has(output) {
+        declared.has(output)
+      }
+    }
+  }
+
   for place in route.spellings + [route.end] {
     output = routes.in_project(place, @root) else continue
     if @makers.get(output) is some(maker) and not declared.has(output) { return maker }

@@ -75,6 +75,12 @@ spec fn all_match(recorded: [Made], outputs: [Output]) -> Bool {
   }
 }
 
+spec fn all_unchanged(found: [FoundInput]) -> Bool {
+  every input in found {
+    input.now is :file(sha256) and sha256 == input.recorded.sha256
+  }
+}
+
 // Whether a cause's message is true of this receipt and these files.
 spec fn is_true(
   cause: Cause,
@@ -123,9 +129,13 @@ spec fn is_true(
 }
 
 fn input_causes(recorded: [Checksum], inputs: [Checksum]) -> List<Cause> {
+  claim result.is_empty() == (recorded == inputs)
+
   if recorded.size != inputs.size { return [:input_list_changed] }
   var found = List<Cause>()
   for at, input in inputs {
+    invariant found.is_empty() == every done in 0..at { recorded[done] == inputs[done] }
+
     if input.path != recorded[at].path { return [:input_list_changed] }
     if input.sha256 != recorded[at].sha256 { found.push(:input_changed(input.path)) }
   }
@@ -135,6 +145,8 @@ fn input_causes(recorded: [Checksum], inputs: [Checksum]) -> List<Cause> {
 
 // Leaves out those that have been `said` of the declared inputs.
 fn found_causes(inputs: [FoundInput], said: Set<Cause>) -> List<Cause> {
+  claim if said.is_empty() { result.is_empty() == all_unchanged(inputs) }
+
   var found = List<Cause>()
   for input in inputs {
     path = input.recorded.path
@@ -153,6 +165,8 @@ fn found_causes(inputs: [FoundInput], said: Set<Cause>) -> List<Cause> {
 }
 
 fn output_causes(recorded: [Made], outputs: [Output]) -> List<Cause> {
+  claim result.is_empty() == all_match(recorded, outputs)
+
   if recorded.size != outputs.size { return [:output_list_changed] }
   var found = List<Cause>()
   for at, output in outputs {
@@ -185,9 +199,7 @@ pub fn causes(
       and receipt.commands == commands
       and has_deps == (receipt.found is not none)
       and receipt.inputs == inputs
-      and (every input in found {
-        input.now is :file(sha256) and sha256 == input.recorded.sha256
-      })
+      and all_unchanged(found)
       and all_match(receipt.outputs, outputs))
 
   // An output that's missing, or has bytes that its step didn't finish with, never looks up to

@@ -54,6 +54,10 @@ fn max_rounding(changed: FileTime) -> Duration {
 // Whether a stamp may be from a change that was made after `start`, which is from
 // staging.next_tick.
 pub fn is_since(stamp: Stamp, start: Stamp, now: Moment) -> Bool {
+  // No change between the start and now is missed, and on the same disk no earlier one is counted.
+  claim if stamp.changed >= start.changed and stamp.changed.moment() <= now { result }
+  claim if stamp.changed < start.changed and stamp.device == start.device { not result }
+
   if stamp.changed.moment() - now > max_clock_lead { return false }
   stamp.changed >= start.changed
     or (stamp.device != start.device
