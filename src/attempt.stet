@@ -173,13 +173,14 @@ pub fn run(
   claim before staging.install(_, installed) { installed == step }
 
   staging.prepare(project, step)
+  root = io.real_path(".")
   known = readings + recorded
-  watch.start(known.flat_map(reading => reading.folders) + likely_folders(step, reader.root))
+  watch.start(known.flat_map(reading => reading.folders) + likely_folders(step, root))
   inputs.settle(known)
   start: Stamp? = if step.has_deps { staging.next_tick(project, step) } else { none }
   tasks.cancel_when_with(
     edit watch,
-    () => for line in step.commands { shell.run(line, reader.root, step, lock) },
+    () => for line in step.commands { shell.run(line, root, step, lock) },
     (edit listening) => listening.listen(),
   )
   outputs = read_staged(project, step)

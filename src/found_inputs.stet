@@ -46,11 +46,12 @@ pub fn survey(edit reader: Reader, step: Step, recorded: [Checksum]) -> Survey {
     }
   }
 
+  root = io.real_path(".")
   declared = Set.of(step.inputs)
   var surveyed = Survey {}
   for input in recorded {
     now: State = {
-      if reader.undeclared_maker(routes.of(input.path), declared) is some(maker) {
+      if reader.undeclared_maker(routes.of(input.path), root, declared) is some(maker) {
         State.undeclared_output(maker)
       } else {
         reading = reader.read(input.path)
@@ -108,12 +109,12 @@ fn enters(route: Route, folder: Str, root: Str) -> Bool {
 }
 
 // Returns the found input that a listed path stands for, or none if it's to be ignored.
-fn admit(edit reader: Reader, step: Step, declared: Set<Text>, listed: Str) -> Text? {
+fn admit(edit reader: Reader, root: Str, step: Step, declared: Set<Text>, listed: Str) -> Text? {
   // Every path is checked for an undeclared output, even one that's then ignored.
   claim if succeeds {
     any routes.of(path) returned followed {
       path == listed
-        and any Reader.undeclared_maker(_, checked, allowed) returned maker {
+        and any Reader.undeclared_maker(_, checked, _, allowed) returned maker {
           checked == followed and allowed == declared and maker is none
         }
     }
@@ -123,11 +124,11 @@ fn admit(edit reader: Reader, step: Step, declared: Set<Text>, listed: Str) -> T
   claim if succeeds { result == listed or enters returned true }
 
   route = routes.of(listed)
-  if reader.undeclared_maker(route, declared) is some(maker) {
+  if reader.undeclared_maker(route, root, declared) is some(maker) {
     fail Refusal.undeclared(listed, maker)
   }
 
-  lasting_path(listed, route, reader.root, step)
+  lasting_path(listed, route, root, step)
 }
 
 // Returns a found input as it's been since `start`, or fails. A recorded one was read `before`
@@ -184,7 +185,7 @@ pub fn confirm(
   // No listed path is left out, unless it's to be ignored.
   claim if succeeds {
     last read_list returned list and every listed in list {
-      any admit(_, _, _, given) returned admitted {
+      any admit(_, _, _, _, given) returned admitted {
         given == listed
           and if admitted is some(path) {
             any reading in result { reading.checksum.path == path }
@@ -193,7 +194,7 @@ pub fn confirm(
     }
   }
 
-  claim before admit(_, _, allowed, _) {
+  claim before admit(_, _, _, allowed, _) {
     every path in allowed { step.inputs.has(path) }
   }
 
@@ -202,6 +203,7 @@ pub fn confirm(
   }
 
   reader.forget_outputs()
+  root = io.real_path(".")
   declared = Set.of(step.inputs)
   (unchanged, known) = (by_path(confirmed), by_path(recorded))
   var found = Map<Text, Reading>()
@@ -210,13 +212,13 @@ pub fn confirm(
     invariant every path, reading in found { reading.checksum.path == path }
     invariant every _, reading in found { is_vouched_for(reading, start, confirmed, recorded) }
     invariant every done in paths[..at] {
-      any admit(_, _, _, given) returned admitted {
+      any admit(_, _, _, _, given) returned admitted {
         given == done and if admitted is some(path) { found.has(path) }
       }
     }
 
     {
-      if admit(edit reader, step, declared, listed) is some(path) {
+      if admit(edit reader, root, step, declared, listed) is some(path) {
         found[path] =
           unchanged.get(path) else read_unchanged(edit reader, path, known.get(path), start)
       }

@@ -6,7 +6,6 @@ import ./routes { FileId, Route }
 
 pub type Reader {
   project: read io.Folder,
-  pub readonly root: Text,  // The project's absolute path.
   makers: read Map<Text, Text>,
   latest: Map<Text, Reading> = Map(),  // Each input's last reading, since many steps may share one.
   // The outputs that have hard links. They're only looked for if a found input has one too.
@@ -14,7 +13,7 @@ pub type Reader {
 }
 
 pub fn Reader.new(project: io.Folder, makers: Map<Text, Text>) -> Reader {
-  Reader { project, root: io.real_path("."), makers }
+  Reader { project, makers }
 }
 
 pub fn Reader.read(edit self, path: Str) -> Reading {
@@ -48,17 +47,18 @@ fn Reader.outputs_linked_to(edit self, file: FileId) -> List<Text> {
 }
 
 // If the route comes to an output that isn't `declared`, returns the name of that output's step.
-pub fn Reader.undeclared_maker(edit self, route: Route, declared: Set<Text>) -> Text? {
+// `root` is the project's absolute path.
+pub fn Reader.undeclared_maker(edit self, route: Route, root: Str, declared: Set<Text>) -> Text? {
   claim if succeeds and result is none {
     every place in route.spellings + [route.end] {
-      if routes.in_project(place, @root) is some(output) and @makers.has(output) {
+      if routes.in_project(place, root) is some(output) and @makers.has(output) {
         declared.has(output)
       }
     }
   }
 
   for place in route.spellings + [route.end] {
-    output = routes.in_project(place, @root) else continue
+    output = routes.in_project(place, root) else continue
     if @makers.get(output) is some(maker) and not declared.has(output) { return maker }
   }
 

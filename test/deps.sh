@@ -68,6 +68,12 @@ for command in 'mkdir "$DEPS"' 'mkfifo "$DEPS"' 'ln -s "$PWD/h" "$DEPS"'; do
   fails "it didn't write the file \$DEPS"
 done
 
+# A build goes on if the project is moved between two of its steps.
+printf 'step mover\nout m\nrun : > "$OUT"; mv ../project ../moved\n' > Wholefile
+printf 'step s\nout x\ndeps\nrun : > "$OUT"; echo "x: h $OUT" > "$DEPS"\n' >> Wholefile
+build 0
+mv ../moved ../project
+
 # A name that isn't UTF-8.
 echo one > "$(printf 'h\377')"
 finding ': > "$OUT"' '$(printf "h\377")'
