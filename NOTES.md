@@ -1,7 +1,8 @@
 # Notes
 
 ## Open questions
-None.
+- Should a *declared* input that's a hard link to an output be refused, as a found one is? It still
+  counts as a source, since a source that some tool has hard-linked to its own copy would never build.
 
 ## Rules that must always hold
 1. A file that was cut short, by a kill or anything else, never looks up to date. README.md says
@@ -72,6 +73,7 @@ None.
 - An input that some program has open for writing is synced to the disk before it's read.
 - In `$DEPS`, a continued line is joined by a blank and has its first line's number. A comment may be
   indented or continued, a rule may have no target, and a carriage return is part of a name.
+- A listed path that can't be read, or is in `/proc`, fails its step with the system's reason.
 - A folder or a link in the place of `$DEPS` counts as not writing it. An empty list is fine.
 - A listed path is in the staging folder if it ends up there, even if the file is gone. One that only
   passes through, by a link or `..`, is a found input, and is spelled as it stands once it has left.
@@ -79,7 +81,7 @@ None.
 - A recorded input that the new run doesn't list may change during that run. If it's listed and
   was removed, it "changed while it ran", while a newly found one "isn't a file".
 - A found input counts as an output if it's a hard link to one, or if that output is missing or is
-  the step's own. A declared input that's a hard link to an output counts as a source.
+  the step's own.
 - When `deps` is removed, what the receipt recorded still gives its causes.
 - A newly found input voids its step if it changed in the minute before the step began and a program
   still has it open for writing, since a write through a memory map might not show. The reason is
