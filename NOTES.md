@@ -1,8 +1,9 @@
 # Notes
 
 ## Open questions
-- Should a *declared* input that's a hard link to an output be refused, as a found one is? It still
-  counts as a source, since a source that some tool has hard-linked to its own copy would never build.
+- Should an output be installed when its step gives it the same bytes and a new mode, such as 600 for
+  644? Only the executable bit counts toward being up to date. But I took this as "comes out
+  different", since otherwise a `chmod` that's added to a command would never take effect.
 
 ## Rules that must always hold
 1. A file that was cut short, by a kill or anything else, never looks up to date. README.md says
@@ -12,7 +13,8 @@
 4. If an input changes while a step runs, the result is thrown away. That holds for a found input too,
    even on the run that first finds it.
 5. No step runs on a declared output whose own step isn't finished, and nothing that was made from an
-   unfinished step's output is installed, whether that input was declared or found.
+   unfinished step's output is installed, whether that input was declared or found. A declared hard
+   link to an output counts as a source, as README.md says.
 6. A step whose receipt matches isn't run, so a rebuilt output with the same bytes triggers nothing.
 7. I'm told why each step runs, and the reason is true.
 8. A background job that's still running when its line ends never gets an output installed, and my
@@ -22,6 +24,9 @@
     to date, and rebuilding it with the same bytes triggers no later step.
 11. A step is never up to date if a file that its last finished run listed is gone, or has other bytes
     than that run read.
+12. When a step that has a receipt runs again and brings me nothing new in an output, my file keeps
+    its inode and its time.
+13. An output that comes out different is always installed.
 
 ## Other rules
 - Steps run one at a time. After a failure, those that don't need the failed step still run.
@@ -55,13 +60,20 @@
 - Reordering a step's inputs or outputs runs it again, and so does renaming the step.
 - Inputs and outputs are regular files. An input may be behind a link. An output may not, and a
   folder or a link in its place fails the step and is left alone.
-- Of an output's mode, only its owner's executable bit counts, and none of an input's does between
-  builds. Later steps and `(same as before)` go by bytes alone.
+- Of an output's mode, only its owner's executable bit counts toward being up to date, and none of an
+  input's does between builds. Later steps and `(same as before)` go by bytes alone.
 - A receipt that doesn't record that bit still stands, and is judged by bytes alone until its step
   next runs.
 - An output has to be on the same file system as `.whole`, since it's installed by a rename.
 - An input that's another step's output has to be spelled as that step spells it, or its step fails.
-- An output that was edited by hand is replaced. One that's no longer declared is left where it is.
+- My file is left alone only if it has the new bytes both before the step's commands and after them.
+  That goes by the file, while `(same as before)` goes by the receipt. So one that was edited by hand
+  is replaced, unless the step now makes just that, even for an output that's newly declared.
+- It also needs the new executable bit. The rest of its mode may differ only if the step made the same
+  mode as last time, so my own `chmod` stays. An older receipt doesn't record that mode, so then any
+  difference has the output installed.
+- A file that's left alone is synced to the disk, as an installed one is, and keeps its hard links.
+- An output that's no longer declared is left where it is.
 - Anything else that a command leaves in its staging folder is discarded.
 - A kill or a disk fault during installation can leave some outputs old and some new, each whole. The
   next build runs that step again.
