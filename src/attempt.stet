@@ -5,8 +5,9 @@ import ./checksums
 import ./folder_watch { FolderWatch }
 import ./found_inputs
 import ./inputs { Reading }
+import ./old_outputs
 import ./reader { Reader }
-import ./receipt { Made, Receipt }
+import ./receipt { Made, Output, Receipt, Saved }
 import ./receipt_files
 import ./routes
 import ./shell
@@ -63,9 +64,10 @@ fn likely_folders(step: Step, root: Str) -> List<Text> {
   routes.of(state_folder).folders + routes.of("{root}/{state_folder}").folders
 }
 
-// Runs the step, and installs its outputs. If a command fails, or an input is no longer as it was
-// in `readings`, no output is touched. `recorded` has the inputs that its last run found, which
-// only count if this run finds them too.
+// Runs the step, and installs those of its outputs that are new. If a command fails, or an input is
+// no longer as it was in `readings`, no output is touched. `recorded` has the inputs that its last
+// run found, which only count if this run finds them too. `standing` and `old_files` are the
+// receipt and the outputs that it has beforehand.
 pub fn run(
   project: io.Folder,
   lock: io.Lock,
@@ -74,15 +76,17 @@ pub fn run(
   step: Step,
   readings: [Reading],
   recorded: [Reading],
+  standing: Saved,
+  old_files: [Output],
 ) -> Receipt {
   // Nothing is installed until every command has succeeded.
-  claim before staging.install(_, _) {
+  claim before staging.install(_, _, _) {
     shell.run never failed
       and every command in step.commands { shell.run(line: command) returned _ }
   }
 
   // Nor until every input has been found unchanged, after the last command.
-  claim before staging.install(_, _) {
+  claim before staging.install(_, _, _) {
     every reading in readings { inputs.confirm(reading) returned _ }
   }
 
@@ -100,7 +104,7 @@ pub fn run(
       and FolderWatch.moved never called
   }
 
-  claim before staging.install(_, _) {
+  claim before staging.install(_, _, _) {
     if step.has_deps {
       last found_inputs.confirm returned found
         and last FolderWatch.moved returned moved
@@ -142,7 +146,7 @@ pub fn run(
   // moved.
   claim FolderWatch.start.calls.size <= 1
   claim before inputs.confirm(_) { FolderWatch.moved never called }
-  claim before staging.install(_, _) {
+  claim before staging.install(_, _, _) {
     last FolderWatch.moved returned moved and every reading in readings {
       every folder in reading.folders { not moved.has(folder) }
     }
@@ -170,7 +174,7 @@ pub fn run(
   }
 
   claim before checksums.of_file(_, _) { staging.install never called }
-  claim before staging.install(_, installed) { installed == step }
+  claim before staging.install(_, installed, _) { installed == step }
 
   staging.prepare(project, step)
   root = io.real_path(".")
@@ -207,7 +211,7 @@ pub fn run(
     found: if step.has_deps { found.map(reading => reading.checksum) } else { none },
   }
 
-  staging.install(project, step)
+  staging.install(project, step, old_outputs.to_keep(project, standing, old_files, outputs))
   receipt_files.save(project, step, earned)
   earned
 }

@@ -101,12 +101,12 @@ fn Build.bring_up_to_date(edit self, step: Step) -> Receipt {
       or (attempt.run never called and receipt_files.load(_, step) returned :found(result))
   }
 
-  claim before attempt.run(_, _, _, _, attempted, given, _) {
+  claim before attempt.run(_, _, _, _, attempted, given, _, _, _) {
     attempted == step and given.map(reading => reading.checksum.path) == step.inputs
   }
 
   // A step is run if there's a cause, and only then.
-  claim before attempt.run(_, _, _, _, _, _, _) {
+  claim before attempt.run(_, _, _, _, _, _, _, _, _) {
     last receipt.causes returned found and not found.is_empty()
   }
 
@@ -115,7 +115,7 @@ fn Build.bring_up_to_date(edit self, step: Step) -> Receipt {
   }
 
   // It runs only on the bytes that its inputs' steps finished with.
-  claim before attempt.run(_, _, _, _, _, given, _) {
+  claim before attempt.run(_, _, _, _, _, given, _, _, _) {
     every reading in given {
       if (old @plan.makers).has(reading.checksum.path) {
         (old @finished).get(reading.checksum.path) == reading.checksum.sha256
@@ -137,8 +137,17 @@ fn Build.bring_up_to_date(edit self, step: Step) -> Receipt {
   }
 
   report.progress("{step.name}: running, because {causes.map(cause => cause.message()).join("; ")}")
-  earned =
-    attempt.run(@project, @lock, edit @watch, edit @reader, step, readings, surveyed.readings)
+  earned = attempt.run(
+    @project,
+    @lock,
+    edit @watch,
+    edit @reader,
+    step,
+    readings,
+    surveyed.readings,
+    saved,
+    outputs,
+  )
   @reader.forget_outputs()
   report.progress("{step.name}: installed {list_outputs(earned, saved)}")
   earned

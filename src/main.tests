@@ -1072,3 +1072,94 @@ test "after any crash or fault, a step with a found input is put right" with sce
     expect is_up_to_date() and not has_staged_files()
   })
 }
+
+// A file's inode and its modification time.
+fn identity(path: Str) -> (Int, system.FileTime)? {
+  found = try main_host()
+    .run_function(() => { file_details.metadata(system.any_path(path), follow: false) })
+
+  (found.inode, found.modified)
+}
+
+// Runs a build that has to finish every step, and returns those of these files that it left alone.
+fn left_alone(paths: [Str]) -> List<Text> {
+  before = paths.map(identity)
+  wait(1s)
+  expect run_command("").exit_code == 0 and not has_staged_files()
+  expect run_command("").stdout.lines().all(line => line.ends_with(": up to date"))
+  var left = List<Text>()
+  for at, path in paths {
+    if identity(path) == before[at] { left.push(path) }
+  }
+
+  left
+}
+
+test "only the outputs that come out different are replaced" with scenarios {
+  with_finished_build(() => {
+    write_file("a", "ONE")
+    expect left_alone(["out/joined", "out/size", "last"]) == ["out/size", "last"]
+    expect all_outputs() == ["ONEtwo", "6", "6"]
+  })
+}
+
+test "the same output is left alone, whatever its step ran for" with scenarios {
+  step = finding("size x; mode x {each("644", "755")}; list x: b") + "in a\n"
+  (path, contents) = each(("a", "ONE"), ("b", "new"), ("Wholefile", step + "run sleep"))
+  with_project(() => {
+    write_file("Wholefile", step)
+    expect run_command("").exit_code == 0
+    earlier = read_file(".whole/receipts/s")
+    write_file(path, contents)
+    expect left_alone(["x"]) == ["x"] and read_file(".whole/receipts/s") != earlier
+  })
+}
+
+test "a step with no usable receipt installs all its outputs" with scenarios {
+  is_damaged = each(false, true)
+  with_finished_build(() => {
+    path = ".whole/receipts/pair"
+    if is_damaged { write_file(path, "\{") } else { remove_file(path) }
+    expect left_alone(["out/joined", "out/size", "last"]) == ["last"]
+  })
+}
+
+test "a file is judged by what it holds, and not by its receipt" with scenarios {
+  with_finished_build(() => {
+    write_file("a", "ONE")
+    write_file("out/joined", "ONEtwo")
+    write_file("out/size", "")
+    expect left_alone(["out/joined", "out/size"]) == ["out/joined"]
+    expect all_outputs() == ["ONEtwo", "6", "6"]
+  })
+}
+
+test "the same bytes are installed if the executable bit differs from my file's" with scenarios {
+  (mine, made) = each((0o644, "755"), (0o755, "644"))
+  made_before = each("644", "755")
+  with_project(() => {
+    write_file("Wholefile", one_step("join x; mode x {made_before}"))
+    expect run_command("").exit_code == 0
+    set_mode("x", mine)
+    write_file("Wholefile", one_step("join x; mode x {made}"))
+    expect left_alone(["x"]).is_empty()
+  })
+}
+
+test "a file that's spoiled while its step runs is replaced" with scenarios {
+  // The fake shell's paths start at the staging folder, which is three below the project's.
+  damage = each(
+    "put x on",
+    "put x two",
+    "mode ../../../x 755",
+    "mode ../../../x 0",
+    "swap x b",
+    "link ../../../twin a; swap x twin",
+  )
+  with_project(() => {
+    write_file("Wholefile", one_step("join x"))
+    expect run_command("").exit_code == 0
+    write_file("Wholefile", one_step("join x; {damage}"))
+    expect left_alone(["x"]).is_empty() and read_file("x") == "one"
+  })
+}

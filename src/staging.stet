@@ -46,11 +46,12 @@ pub fn next_tick(project: io.Folder, step: Step) -> Stamp {
   }
 }
 
-// Moves each output into place. Each move is atomic, but a kill can come between two of them.
-pub fn install(project: io.Folder, step: Step) {
+// Moves each output into place, unless its old file is to be `kept`. Each move is atomic, but a
+// kill can come between two of them.
+pub fn install(project: io.Folder, step: Step, kept: Set<Text>) {
   claim if succeeds {
     every output in step.outputs {
-      any io.Folder.rename(_, from, to, _, _) returned _ {
+      kept.has(output) or any io.Folder.rename(_, from, to, _, _) returned _ {
         from == path_of(step, output) and to == output
       }
     }
@@ -59,6 +60,7 @@ pub fn install(project: io.Folder, step: Step) {
   // Nothing else is moved, and nothing until every staged output is on the disk.
   claim before io.Folder.rename(_, from, to, _, _) {
     step.outputs.has(to)
+      and not kept.has(to)
       and from == path_of(step, to)
       and any io.Folder.sync_all(_, synced) returned _ {
         synced == step.outputs.map(output => path_of(step, output))
@@ -71,7 +73,9 @@ pub fn install(project: io.Folder, step: Step) {
     if output.cut_last('/') is (folder, some(_)) { project.make_folders(folder) }
   }
 
-  for output in step.outputs { project.rename(path_of(step, output), output) }
+  for output in step.outputs {
+    if not kept.has(output) { project.rename(path_of(step, output), output) }
+  }
 }
 
 fn remove(project: io.Folder, folder: Str) {
