@@ -1163,3 +1163,42 @@ test "a file that's spoiled while its step runs is replaced" with scenarios {
     expect left_alone(["x"]).is_empty() and read_file("x") == "one"
   })
 }
+
+test "a file that's left alone survives a power cut, though its writer didn't sync it"
+    with scenarios {
+  output = each("x", "d/x", "new/deep/x")
+  with_project(() => {
+    write_file("Wholefile", "step s\nin a\nout {output}\nrun join {output}")
+    expect run_command("").exit_code == 0
+    write_file("a", "new")
+    main_host().run_function(() => {
+      io.open_to_write("draft", durable: false).add("new")
+      io.rename("draft", system.any_path(output), durable: false)
+    })
+
+    expect left_alone([output]) == [output]
+    main_host().edit_disk(disk => disk.restart(each(0..10)))
+    expect read_file(output) == "new" and run_command("").stdout.ends_with("s: up to date\n")
+  })
+}
+
+test "no crash or fault replaces the same file, or leaves a different one" with scenarios {
+  set_time_limit(120s)
+  with_finished_build(() => {
+    before = identity("out/size")
+    write_file("a", "ONE")
+    ran = simulate(() => run_command(""))
+    joined = read_file("out/joined")
+    expect joined == "ONEtwo" or (ran.exit_code != 0 and joined == "onetwo")
+    expect run_command("").exit_code == 0 and all_outputs() == ["ONEtwo", "6", "6"]
+    expect identity("out/size") == before and run_command("") == nothing_to_do()
+  })
+}
+
+test "an output in a folder that can't be listed can be left alone" with scenarios {
+  with_finished_build(() => {
+    set_mode("out", 0o300)
+    write_file("a", "ONE")
+    expect left_alone(["out/joined", "out/size"]) == ["out/size"]
+  })
+}

@@ -46,6 +46,12 @@ pub fn next_tick(project: io.Folder, step: Step) -> Stamp {
   }
 }
 
+// The file that's to stand as this output: the old one if that's kept, and otherwise the staged
+// one.
+fn chosen_file(step: Step, kept: Set<Text>, output: Str) -> Text {
+  if kept.has(output) { output } else { path_of(step, output) }
+}
+
 // Moves each output into place, unless its old file is to be `kept`. Each move is atomic, but a
 // kill can come between two of them.
 pub fn install(project: io.Folder, step: Step, kept: Set<Text>) {
@@ -57,20 +63,26 @@ pub fn install(project: io.Folder, step: Step, kept: Set<Text>) {
     }
   }
 
-  // Nothing else is moved, and nothing until every staged output is on the disk.
+  // Nothing else is moved, and nothing until every output, staged or kept, is on the disk.
   claim before io.Folder.rename(_, from, to, _, _) {
     step.outputs.has(to)
       and not kept.has(to)
       and from == path_of(step, to)
       and any io.Folder.sync_all(_, synced) returned _ {
-        synced == step.outputs.map(output => path_of(step, output))
+        synced == step.outputs.map(output => chosen_file(step, kept, output))
       }
   }
 
   // What's likely to fail, as on a full disk, is done before any old output is replaced.
-  project.sync_all(step.outputs.map(output => path_of(step, output)))
+  project.sync_all(step.outputs.map(output => chosen_file(step, kept, output)))
   for output in step.outputs {
     if output.cut_last('/') is (folder, some(_)) { project.make_folders(folder) }
+  }
+
+  // A move would have made its name durable, which whoever put a kept file there may not have.
+  here: Path = "."
+  for output in kept {
+    io.sync_parent(here.inside(output) else panic("an output is inside the project"))
   }
 
   for output in step.outputs {
