@@ -23,6 +23,7 @@ spec fn was_staged(step: Step, made: Made) -> Bool {
     path == staging.path_of(step, made.path)
       and found.sha256 == made.sha256
       and made.is_executable == some(found.is_executable)
+      and made.mode == some(found.mode)
   }
 }
 
@@ -37,7 +38,12 @@ fn read_staged(project: io.Folder, step: Step) -> List<Made> {
     path = staging.path_of(step, output)
     if project.stat(path)?.kind != :file { fail NotWritten { output } }
     found = checksums.of_file(project, path)
-    staged.push(Made { path: output, sha256: found.sha256, is_executable: found.is_executable })
+    staged.push(Made {
+      path: output,
+      sha256: found.sha256,
+      is_executable: found.is_executable,
+      mode: found.mode,
+    })
   }
 
   staged
@@ -163,7 +169,7 @@ pub fn run(
       and result.outputs.map(output => output.path) == step.outputs
   }
 
-  // Each output's checksum and executable bit in it are those of the staged file, as read after
+  // Each output's checksum and mode in it are those of the staged file, as read after
   // the last command and before anything is installed.
   claim before receipt_files.save(_, _, saved) {
     every made in saved.outputs { was_staged(step, made) }

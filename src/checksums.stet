@@ -9,7 +9,7 @@ import ./receipt { Output }
 const owner_may_execute = 0o100
 
 // All that counts of an output's file.
-pub data Found { sha256: Text, is_executable: Bool }
+pub data Found { sha256: Text, is_executable: Bool, mode: Int }
 
 pub fn of_open_file(file: io.File) -> Text {
   var hash = sha256.Sha256.new()
@@ -31,12 +31,14 @@ pub fn of_file(project: io.Folder, path: Str) -> Found {
   // Of the mode's three octal digits, the owner's is odd if the owner may execute the file.
   claim if succeeds {
     last file_details.metadata_of returned metadata
+      and result.mode == metadata.mode
       and result.is_executable == (metadata.mode / 64 % 2 == 1)
   }
 
   file = project.open(path)
   sha256 = of_open_file(file)
-  Found { sha256, is_executable: (file_details.metadata_of(file).mode & owner_may_execute) != 0 }
+  mode = file_details.metadata_of(file).mode
+  Found { sha256, is_executable: (mode & owner_may_execute) != 0, mode }
 }
 
 fn of_output(project: io.Folder, path: Str) -> Output {

@@ -1202,3 +1202,34 @@ test "an output in a folder that can't be listed can be left alone" with scenari
     expect left_alone(["out/joined", "out/size"]) == ["out/size"]
   })
 }
+
+fn mode_of(path: Path) -> Int? {
+  main_host().run_function(() => file_details.metadata(path, follow: false))?.mode
+}
+
+test "a mode that's new from the step is installed, and my own chmod stays" with scenarios {
+  (mine, made, is_left) =
+    each((0o644, 0o600, false), (0o640, 0o600, false), (0o600, 0o600, true), (0o400, 0o644, true))
+  with_project(() => {
+    write_file("Wholefile", one_step("join x; mode x 644"))
+    expect run_command("").exit_code == 0
+    set_mode("x", mine)
+    write_file("Wholefile", one_step("join x; mode x {made.to_radix(8, 3)}; sleep"))
+    expect left_alone(["x"]).has("x") == is_left
+    expect mode_of("x") == if is_left { mine } else { made }
+  })
+}
+
+test "with an older receipt, a file is left alone if it has the new mode" with scenarios {
+  bit = each("", `,"is_executable":false`)
+  mine = each(0o644, 0o600, 0o755)
+  with_project(() => {
+    sum = `"sha256":"98ea6e4f216f2fb4b69fff9b3a44842c38686ca685f3f55dc48c5d3fb1107be4"`
+    files = `"inputs":[{"path":"a",` + sum + `}],"outputs":[{"path":"x",` + sum + bit + `}]`
+    write_file(".whole/receipts/s", `{"commands":["join x"],` + files + "}")
+    write_file("Wholefile", one_step("join x; mode x 644"))
+    for path in ["a", "x"] { write_file(path, "hi\n") }
+    set_mode("x", mine)
+    expect left_alone(["x"]).has("x") == (mine == 0o644) and mode_of("x") == 0o644
+  })
+}

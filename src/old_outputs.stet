@@ -1,6 +1,6 @@
 // Decides which of a step's old outputs stay, because its run has made just the same file.
 import io
-import ./checksums
+import ./checksums { Found }
 import ./receipt { Made, Output, Saved }
 
 // Whether a command has removed the file, put something else in its place or made it unreadable.
@@ -8,23 +8,36 @@ fn means_spoiled(error: io.Error) -> Bool {
   error.reason is :missing | :not_folder | :is_folder | :not_file | :link | :denied
 }
 
+// Whether `made` has nothing that the file lacks. If its mode is the one that the step made last
+// time, any difference is the user's own chmod.
+fn brings_nothing_new(made: Made, last_mode: Int?, file: Found) -> Bool {
+  made.sha256 == file.sha256
+    and made.is_executable == some(file.is_executable)
+    and made.mode is some(mode)
+    and (mode == file.mode or last_mode == mode)
+}
+
 // The file is read again, since it may have been damaged while the commands ran.
-fn is_in_place(project: io.Folder, made: Made) -> Bool {
+fn is_in_place(project: io.Folder, made: Made, last_mode: Int?) -> Bool {
   now = checksums.of_file(project, made.path) catch e {
     if means_spoiled(e) { return false }
     fail e
   }
 
-  now.sha256 == made.sha256 and some(now.is_executable) == made.is_executable
+  brings_nothing_new(made, last_mode, now)
 }
 
 // Returns the paths of the `staged` outputs that needn't be installed. `before` has the old ones as
 // they were before the commands, which saves reading again those that differed then.
 pub fn to_keep(project: io.Folder, saved: Saved, before: [Output], staged: [Made]) -> Set<Text> {
   var kept = Set<Text>()
-  if saved is not :found(_) { return kept }
+  :found(earlier) = saved else return kept
+  last_made = Map.of(earlier.outputs, output => (output.path, output))
   for at, made in staged {
-    if before[at].sha256 == made.sha256 and is_in_place(project, made) { kept.add(made.path) }
+    last_mode = last_made.get(made.path)?.mode
+    if before[at].sha256 == made.sha256 and is_in_place(project, made, last_mode) {
+      kept.add(made.path)
+    }
   }
 
   kept

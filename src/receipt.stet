@@ -3,8 +3,13 @@ import json { Json }
 
 pub data Checksum { path: Text, sha256: Text }
 
-// An output as its step finished it. Older receipts don't say whether its owner could execute it.
-pub data Made { path: Text, sha256: Text, is_executable: Bool? }
+// An output as its step finished it. Older receipts lack its mode, or its executable bit too.
+pub data Made {
+  path: Text,
+  sha256: Text,
+  is_executable: Bool?,
+  mode: Int? = none,  // Only for telling whether a later run makes another.
+}
 
 pub fn Made.checksum(self) -> Checksum { Checksum { path: @path, sha256: @sha256 } }
 
