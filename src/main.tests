@@ -611,11 +611,19 @@ test "a step runs just when its files differ from its last run's" (events: [Even
           size = "{joined.size}"
           pair_runs = pair_saw != contents_of(["a", "b", "out/joined", "out/size"])
           last_runs = last_saw != [size, read_file("last")]
+          had = all_outputs()
+          were = ["out/joined", "out/size", "last"].map(identity)
 
           ran = run_command("")
           expect ran.exit_code == 0 and all_outputs() == [joined, size, size]
           expect ran.stdout.contains("pair: running") == pair_runs
           expect ran.stdout.contains("last: running") == last_runs
+
+          // A file is replaced just when the build brings something new in it.
+          for at, path in ["out/joined", "out/size", "last"] {
+            expect (identity(path) == were[at]) == (read_file(path) == had[at])
+          }
+
           pair_saw = contents_of(["a", "b", "out/joined", "out/size"])
           last_saw = contents_of(["out/size", "last"])
         }

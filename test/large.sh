@@ -36,6 +36,12 @@ echo new > many/7
 build 0 find
 says "find: running, because input many/7 changed"
 
+before=$(stat -c '%i %y' big)
+sed -i 's/^run head -c .*/&; true/' Wholefile
+build 0 big
+says "big: installed big (same as before)"
+[ "$(stat -c '%i %y' big)" = "$before" ] || die "the large output was replaced"
+
 truncate -s -1 big
 build 0 big
 says "big: running, because output big doesn't match its receipt"
