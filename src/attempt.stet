@@ -85,6 +85,8 @@ pub fn run(
   standing: Saved,
   old_files: [Output],
 ) -> Receipt {
+  proved require old_files.map(output => output.path) == step.outputs
+
   // Nothing is installed until every command has succeeded.
   claim before staging.install(_, _, _) {
     shell.run never failed
@@ -176,11 +178,25 @@ pub fn run(
   }
 
   claim before shell.run(_, _, _, _) {
-    staging.prepare(_, step) returned _ and checksums.of_file never called
+    staging.prepare(_, step) returned _
+      and checksums.of_file never called
+      and old_outputs.to_keep never called
   }
 
   claim before checksums.of_file(_, _) { staging.install never called }
   claim before staging.install(_, installed, _) { installed == step }
+
+  // The old files that stay are those that were chosen after the last command, by comparing them
+  // with the outputs that the new receipt has.
+  claim before staging.install(_, _, kept) {
+    last old_outputs.to_keep returned chosen and identical(chosen, kept)
+  }
+
+  claim before old_outputs.to_keep(_, saved, had, staged) {
+    saved == standing and had == old_files and last read_staged returned staged
+  }
+
+  claim before receipt_files.save(_, _, saved) { last read_staged returned saved.outputs }
 
   staging.prepare(project, step)
   root = io.real_path(".")

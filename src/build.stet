@@ -105,6 +105,12 @@ fn Build.bring_up_to_date(edit self, step: Step) -> Receipt {
     attempted == step and given.map(reading => reading.checksum.path) == step.inputs
   }
 
+  // Its old files are judged by its own receipt, and by the checksums that were just read.
+  claim before attempt.run(_, _, _, _, _, _, _, standing, old_files) {
+    receipt_files.load(_, step) returned standing
+      and checksums.of_outputs(_, step.outputs) returned old_files
+  }
+
   // A step is run if there's a cause, and only then.
   claim before attempt.run(_, _, _, _, _, _, _, _, _) {
     last receipt.causes returned found and not found.is_empty()

@@ -73,6 +73,15 @@ pub fn install(project: io.Folder, step: Step, kept: Set<Text>) {
       }
   }
 
+  // That holds even if they're all kept.
+  claim if succeeds {
+    any io.Folder.sync_all(_, synced) returned _ {
+      every output in step.outputs {
+        synced.has(if kept.has(output) { output } else { path_of(step, output) })
+      }
+    }
+  }
+
   // What's likely to fail, as on a full disk, is done before any old output is replaced.
   project.sync_all(step.outputs.map(output => chosen_file(step, kept, output)))
   for output in step.outputs {
