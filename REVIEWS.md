@@ -87,3 +87,101 @@ The rest are limits that README.md or NOTES.md gives, and that could hurt.
 - **A failed command that wrote to an output's real path** leaves that file damaged until its step
   next succeeds.
 - **A command that runs `whole` in its own project** waits until it's stopped.
+
+## 2027-01-07, of d57bdc5
+
+This looked where the review above didn't. Tried on the built program: unreadable and read-only files
+and folders (as root without its rights to override modes), an input that's still being written as a
+build starts, commands that outlive `kill -9`, a terminal, a stopped and resumed build, a file that
+becomes a folder, junk in a staging folder, odd project paths, 34 lines against plain bash, 100,000
+found inputs, a plan of 100,000 steps, and a limit of 256 open files. Not tried: another user's file,
+a network disk, a mount, a clock that's set back, and a power cut.
+
+### Bugs
+
+**1. An output made from half of a newly found input is installed, and is then up to date.**
+It happens if one long `write` to that input is under way as the step begins, and its writer has
+closed the file by the step's end. `sleep` stands for the rest of the step's work:
+
+    step s
+      out x
+      deps
+      run wc -c < data > "$OUT"; echo "x: data" > "$DEPS"; sleep 3
+
+    $ dd if=/dev/zero of=data bs=1G count=1 & until [ -s data ]; do :; done; whole; wait; whole
+
+- Right: the result is voided, or at least the second build runs the step. `data` grew while the step
+  ran, and rules 4 and 11 cover that "even on the run that first finds it". None of README.md's three
+  limits applies, since there's no memory map, no swapped folder and no other clock.
+- Seen: `s: installed x`, and then `s: up to date`. `x` says 23068672, though `data` has 1073741824
+  bytes, and the receipt has the checksum of all of them. A step like this went wrong in all 8 runs,
+  one of them on tmpfs. Python's `f.write(big)` as the writer does it too.
+- With `cp data "$OUT"` as the command and a write of 300 MB, a copy that was cut short was installed
+  and up to date in 3 runs of 5.
+- With `in data`, the step is rightly voided. But so is a later step with `in data` that begins well
+  after the write has ended, and it's told that `input data changed while it ran`.
+
+**2. A step that leaves an output in a read-only staging folder always fails, and is half installed.**
+Run this as anyone who's bound by file modes. `pkg.tar` has the file `pkg/f`, in a folder with mode
+555, as an archive of a read-only tree does. The project has an old `list`, and no `pkg`.
+
+    step s
+      in  pkg.tar
+      out list pkg/f
+      run tar tf pkg.tar > "$STAGE/list"
+      run tar xf pkg.tar -C "$STAGE"
+
+- Right: both outputs are installed, as they are for root. The commands succeeded and wrote both, and
+  SPEC.md says that successful results are installed. No documented limit rules this out.
+- Seen: `s: failed, because .whole/stage/s/pkg/f: access is denied`, in every build. By then the old
+  `list` has been replaced, and `pkg` is empty. NOTES.md allows such a mix only after a kill or a disk
+  fault. The path in the message is gone by the time that it can be looked at.
+- `cp -a ro/. "$STAGE"`, from a read-only folder, fails the same way.
+
+**3. A step that's up to date is run for a false reason, and fails, because of an unrelated output.**
+As anyone who's bound by file modes, with any file `h`, run `ln h h2` and build this:
+
+    step c
+      out o
+      deps
+      run cp h "$OUT"; echo "o: h" > "$DEPS"
+    step d
+      out priv/k
+      run echo k > "$OUT"
+
+Then run `chmod 0 priv; whole c`.
+
+- Right: `c: up to date`, by rules 6 and 7. Nothing of `c`'s has changed, `h` can be read, and `c`
+  doesn't need `d`. That's what it says after `rm h2`.
+- Seen: `c: running, because input h can't be read`, then `c: failed, because priv/k: access is denied`.
+- If `d`'s output has a name of 256 bytes instead, `c` fails with `$DEPS names h, which isn't a file`.
+
+### For the owner to decide
+
+Each of these was seen.
+
+- **A compiler that's run in a subfolder gets the wrong header watched.** With `cd sub; cc -MMD -MF
+  "$DEPS" …`, the list's `config.h` is taken as the project's own. If there is one, as when a project
+  is inside another, an edit to `sub/config.h` leaves the step `up to date`. README.md doesn't say
+  which folder a listed path starts from.
+- **`cc -MD -MF "$DEPS" a.c b.c -o "$OUT"` tracks only `b.c`'s headers,** since gcc writes the list
+  again for each source. That's README.md's "a file that the list leaves out", but it's easy to write.
+- **A killed build's command can still spoil the next build's output.** It takes a `kill -9` of both
+  `whole` and its `stet-exec` helper, and a surviving program that has closed descriptor 19 and opens
+  `$OUT` later. The next build didn't wait, installed that program's bytes, and was then up to date.
+- **A step with very many input folders can void the next step.** After one with 34,000 folders on
+  the way to its recorded inputs, a step with `in src/c` that made a scratch file in both `.` and
+  `src` was told that `src/c changed while it ran`. It passes in the next build, and with 16,000
+  folders. NOTES.md allows this when inotify loses events, but nothing else was using these folders.
+- **An output doesn't get its folder's group or privacy.** In a setgid `www/`, it has the builder's
+  group, where a plain `cp` gives it the folder's. One that's bound for a folder with mode 700 can be
+  read by everyone in `.whole/stage` while its step runs.
+- **A read-only destination folder also leaves outputs half installed,** and the message names the
+  staged file and not that folder. The next build is right once the folder can be written.
+- **An old output that can't be read fails its step** in every build, and isn't rebuilt. Nor can a
+  step make an output with mode 111.
+- **A leftover in a staging folder that can't be removed stops every build** with exit code 2, even of
+  other steps. I made one by `chattr +i`.
+- **With `stty tostop`, any command that prints fails,** as one that "needed the terminal".
+- **A build can make another program's open of an input fail.** During 600 builds, 138 of 7 million
+  opens for writing with `O_NONBLOCK` were refused with `EWOULDBLOCK`.
