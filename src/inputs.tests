@@ -39,3 +39,24 @@ test "a reading that reuses an earlier one has the file's true checksum" (events
     }
   }
 }
+
+type Progress = grow(u8) | fill(u8) | wait(Pause) | next_step
+
+// A file that's edited through `Fs.files` keeps its change time, as one does during a single write.
+test "a reading from the middle of a write isn't reused" (events: List<Progress>) {
+  var writer: io.File? = io.open_to_write("a", durable: false)
+  overwrite("one")
+  _ = tasks.sleep(3s)
+  var latest: Reading? = none
+  for event in events {
+    match event {
+      :grow(byte) => Fs.files["a"].push(byte)
+      :fill(byte) => Fs.files["a"][0] = byte
+      :wait(ms) => _ = tasks.sleep(Duration.from_ms(ms))
+      :next_step => latest = read("a", latest)
+    }
+  }
+
+  _ = writer.take()
+  expect read("a", latest).checksum.sha256 == checksums.of_open_file(io.open("a"))
+}
