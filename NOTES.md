@@ -11,7 +11,7 @@
 2. A step whose command fails or is stopped leaves my old outputs as they were.
 3. A step with several outputs counts as finished only when all of them match its receipt.
 4. If an input changes while a step runs, the result is thrown away. That holds for a found input too,
-   even on the run that first finds it.
+   even on the run that first finds it, within README.md's limits.
 5. No step runs on a declared output whose own step isn't finished, and nothing that was made from an
    unfinished step's output is installed, whether that input was declared or found. A declared hard
    link to an output counts as a source, as README.md says.
@@ -82,7 +82,8 @@
 - At Ctrl-C, SIGTERM or SIGHUP, the running command gets SIGTERM and two seconds to end.
 - A step whose input has only just changed starts up to 20 ms late, or 2 s on a file system with
   coarse times, so that a further edit can't share that change's time.
-- An input that some program has open for writing is synced to the disk before it's read.
+- An input that some program has open for writing is synced to the disk before it's read. If it
+  changed in the last minute, each step that needs it reads it afresh.
 - In `$DEPS`, a continued line is joined by a blank and has its first line's number. A comment may be
   indented or continued, a rule may have no target, and a carriage return is part of a name.
 - A listed path that can't be read, or is in `/proc`, fails its step with the system's reason.
@@ -98,5 +99,7 @@
 - A newly found input voids its step if it changed in the minute before the step began and a program
   still has it open for writing, since a write through a memory map might not show. The reason is
   `input PATH is open for writing, and may have changed while it ran`.
+- If it may have been in the middle of one long write, by README.md's rule, the reason is
+  `input PATH is large and had only just changed, so it may have changed while it ran`.
 - A step with `deps` starts up to one tick of the disk's clock late, which is 10 ms at most, or 2 s on
   a file system with coarse times.

@@ -183,6 +183,8 @@ fn Build.try_step(edit self, step: Step) -> Bool {
       inputs.Changed(changed) => "input {changed.path} changed while it ran, which voids the result"
       inputs.MayBeMapped(input) =>
         "input {input.path} is open for writing, and may have changed while it ran"
+      inputs.MayBeHalfWritten(input) =>
+        "input {input.path} is large and had only just changed, so it may have changed while it ran"
       attempt.NotWritten(missing) => "it didn't write the file $STAGE/{missing.output}"
       found_inputs.Refusal(refusal) => refusal.message()
       Untrusted(:changed_since(path, maker)) => "input {path} changed after step {maker} finished"

@@ -2,6 +2,7 @@
 import file_details
 import io
 import system
+import tasks
 import ./checksums
 import ./receipt { Checksum }
 import ./routes
@@ -18,9 +19,13 @@ pub data Reading {
 
 pub data Changed { path: Text }
 pub data MayBeMapped { path: Text }
+pub data MayBeHalfWritten { path: Text }
 
 // Linux saves a written page within about 35 s, unless it's been told to wait longer.
 const max_unsaved = 1m
+
+// Whether the change behind this stamp may still be going on at `time`, if the file is kept open.
+fn is_recent(stamp: Stamp, time: Moment) -> Bool { time - stamp.changed.moment() < max_unsaved }
 
 // This is none if Linux won't say, as for another user's file. It never says of a link.
 fn is_open_for_writing(path: Path) -> Bool? {
@@ -28,15 +33,12 @@ fn is_open_for_writing(path: Path) -> Bool? {
 }
 
 // A write through a memory map only changes a file's stamp if its page was saved since the last
-// one. So if a program may have the file mapped, this saves its pages, once a new stamp would
-// differ.
-pub fn expose_mapped_writes(path: Str, file: io.File, taken: [Stamp]) {
+// one. So this saves the pages of a file that may be mapped, once a new stamp would differ.
+pub fn expose_mapped_writes(file: io.File, taken: [Stamp]) {
   claim never uses files except [files.read, io.File.sync]
 
-  if is_open_for_writing(system.any_path(path)) == true {
-    stamps.settle(taken)
-    file.sync()
-  }
+  stamps.settle(taken)
+  file.sync()
 }
 
 // An input may be anywhere, as a compiler or a system header is, and may be behind a link. If its
@@ -63,23 +65,37 @@ pub fn read(path: Str, earlier: read Reading?) -> Reading {
         and reading.checksum.sha256 == result.checksum.sha256)
   }
 
-  // It's only reusable if its stamps had settled before its bytes were read.
+  // It's reusable just if, before its bytes were read, its stamps had settled and no recent writer
+  // was seen to have it open.
   claim if succeeds {
-    stamps.have_settled(result.stamps) returned result.is_reusable
+    any stamps.have_settled(settled) returned is_settled {
+      settled == result.stamps
+        and result.is_reusable == (is_settled and not is_recent returned true)
+    }
   }
 
+  claim before checksums.of_open_file(_) {
+    is_open_for_writing called and if is_open_for_writing returned some(true) { is_recent called }
+  }
+
+  claim before is_recent(_, _) { is_open_for_writing returned some(true) }
   claim before stamps.have_settled(_) { checksums.of_open_file never called }
 
   {
     // The stamps come first, so that a later reading shows a write that's made during this one.
     route = routes.of(path)
     file = file_details.open_regular_file(system.any_path(path))
-    taken = route.links + [stamps.of(file_details.metadata_of(file))]
-    is_reusable = stamps.have_settled(taken)
+    own = stamps.of(file_details.metadata_of(file))
+    taken = route.links + [own]
+    var is_reusable = stamps.have_settled(taken)
     sha256 = if earlier is some(reading) and reading.is_reusable and reading.stamps == taken {
       reading.checksum.sha256
     } else {
-      expose_mapped_writes(path, file, taken)
+      if is_open_for_writing(system.any_path(path)) == true {
+        if is_recent(own, Clock.now()) { is_reusable = false }  // A write may be under way.
+        expose_mapped_writes(file, taken)
+      }
+
       checksums.of_open_file(file)
     }
 
@@ -124,11 +140,17 @@ pub fn confirm(before: Reading) {
   }
 }
 
-// Fails if an input that wasn't read beforehand has changed since `start`, or a link to it has.
+// Fails if an input that wasn't read beforehand may have changed since `start`, or a link to it
+// has.
 pub fn expect_older(reading: Reading, start: Stamp) {
   claim if succeeds {
     last Clock.now returned now
       and every stamp in reading.stamps { not stamps.is_since(stamp, start, now) }
+  }
+
+  // Nor may the write that last changed it have lasted that long.
+  claim if succeeds {
+    reading.stamps.last() is some(own) and stamps.write_outlasting(own, start) is none
   }
 
   path = reading.checksum.path
@@ -137,8 +159,14 @@ pub fn expect_older(reading: Reading, start: Stamp) {
 
   // Its pages weren't saved first, so a recent writer may have gone on through a memory map unseen.
   own = reading.stamps.last() else panic("a reading has its file's stamp")
-  is_recent = start.changed.moment() - own.changed.moment() < max_unsaved
-  if is_recent and is_open_for_writing(system.any_path(path)) == true { fail MayBeMapped { path } }
+  if is_recent(own, start.changed.moment()) and is_open_for_writing(system.any_path(path)) == true {
+    fail MayBeMapped { path }
+  }
+
+  if stamps.write_outlasting(own, start) is some(end) {
+    if end > now { _ = tasks.sleep(end - now) }  // Or the same write would void the next build too.
+    fail MayBeHalfWritten { path }
+  }
 }
 
 // Returns each path in the project that an input comes to, at a link or at its end.

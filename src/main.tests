@@ -946,6 +946,22 @@ test "a file that was saved just before a step, or is no longer listed, voids no
   })
 }
 
+test "a large file that was saved just before a step voids it once, if it's newly found"
+    with scenarios {
+  (size, is_recorded) = each((9_999_999, false), (10_000_000, false), (10_000_000, true))
+  with_step_finding("d/a", is_recorded, "size x", () => {
+    wait(1ms)
+    write_file("d/a", "h".repeat(size))
+    if size == 10_000_000 and not is_recorded {
+      expect_refused(
+        "input d/a is large and had only just changed, so it may have changed while it ran"
+      )
+    }
+
+    expect run_command("").exit_code == 0 and is_up_to_date()
+  })
+}
+
 test "whenever a found input is edited, the next build's output is right" with scenarios {
   set_time_limit(120s)
   operation = each(1..=200)

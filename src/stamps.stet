@@ -4,16 +4,17 @@ import tasks
 import unix
 
 // Any write, rename or replacement gives a file a new stamp. Its time is the inode's change time,
-// which `touch` and `cp -p` can't put back.
-pub data Stamp { device: Int, inode: Int, changed: FileTime }
+// which `touch` and `cp -p` can't put back. Linux sets it as a write begins, and not as one ends.
+pub data Stamp { device: Int, inode: Int, changed: FileTime, size: Int }
 
 pub fn of(found: unix.Metadata) -> Stamp {
-  Stamp { device: found.device, inode: found.inode, changed: found.changed }
+  Stamp { device: found.device, inode: found.inode, changed: found.changed, size: found.size }
 }
 
-// Two files never share a stamp, and nor does one file at two change times.
+// Two files never share a stamp, and nor does one file at two change times or sizes.
 claim every a: unix.Metadata, b: unix.Metadata {
-  (of(a) == of(b)) == (a.device == b.device and a.inode == b.inode and a.changed == b.changed)
+  (of(a) == of(b))
+    == (a.device == b.device and a.inode == b.inode and a.changed == b.changed and a.size == b.size)
 }
 
 // How long it is until a write is sure to get a later time than `changed`. Linux's clock for files
@@ -62,4 +63,21 @@ pub fn is_since(stamp: Stamp, start: Stamp, now: Moment) -> Bool {
   stamp.changed >= start.changed
     or (stamp.device != start.device
       and start.changed.moment() - stamp.changed.moment() < max_rounding(stamp.changed))
+}
+
+// Nothing records when a write ended. So it's taken to last at most 100 ms for each whole 10 MB of
+// its file, and no time if there's less than that, as in a header.
+const write_unit = 10_000_000
+const max_unit_time = 100ms
+const max_write = 1 << 31  // Linux writes no more than this in one call.
+
+// If the write that made this stamp may have been under way at `start`, returns when it's over.
+pub fn write_outlasting(stamp: Stamp, start: Stamp) -> Moment? {
+  claim if stamp.size < 10_000_000 { result is none }
+  claim if result is some(end) { start.changed.moment() < end }
+
+  units = min(stamp.size, max_write) / write_unit
+  if units < 1 or stamp.changed >= start.changed { return none }
+  end = stamp.changed.moment() + max_rounding(stamp.changed) + max_unit_time * units
+  if start.changed.moment() < end { end } else { none }
 }

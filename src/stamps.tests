@@ -19,7 +19,7 @@ test "a time in whole seconds may be from a coarse clock" {
 test "a file from the future costs one tick" { expect wait_at(9_999_999_001, 0) == 20ms }
 
 fn stamp(device: Int, ms: Int) -> Stamp {
-  Stamp { device, inode: 1, changed: FileTime.of(Moment.from_ms(ms)) }
+  Stamp { device, inode: 1, changed: FileTime.of(Moment.from_ms(ms)), size: 0 }
 }
 
 test "a change counts from the tick that a step starts in, allowing for another disk's rounding" {
@@ -40,7 +40,26 @@ test "a change counts from the tick that a step starts in, allowing for another 
 
 expect is_since(stamp(2, 7_010), stamp(1, 7_015), Moment.from_ms(8_000))
 
-test "a stamp tells apart two files that differ in device, inode or change time"
+test "a write is taken to last 100 ms for each whole 10 MB, as far as Linux's largest" {
+  (size, began_ms, end_ms): (Int, Int, Int?) = each(
+    (0, 60_004, none),
+    (9_999_999, 60_004, none),
+    (9_999_999, 60_000, none),
+    (10_000_000, 60_004, 60_104),
+    (19_999_999, 59_906, 60_006),
+    (19_999_999, 59_905, none),
+    (10_000_000, 58_000, 60_100),
+    (1 << 30, 50_001, 60_701),
+    (1 << 30, 49_001, none),
+    (1 << 62, 40_001, 61_401),
+    (1 << 62, 38_001, none),
+    (1 << 30, 9_999_999_001, none),
+  )
+  end = write_outlasting(Stamp { ..stamp(1, began_ms), size }, stamp(1, 60_005))
+  expect end?.ms() == end_ms
+}
+
+test "a stamp tells apart two files that differ in device, inode, change time or size"
     with Fs, Disk, FileInfo, FileControl = FakeDisk.new() {
   Fs.files["a"] = []
   found = file_details.metadata("a", follow: false) else panic("it was made")
@@ -48,6 +67,7 @@ test "a stamp tells apart two files that differ in device, inode or change time"
     unix.Metadata { ..found, device: found.device + 1 },
     unix.Metadata { ..found, inode: found.inode + 1 },
     unix.Metadata { ..found, changed: FileTime.from_seconds(found.changed.seconds, 1) },
+    unix.Metadata { ..found, size: found.size + 1 },
   )
   expect of(other) != of(found)
 }
