@@ -6,6 +6,8 @@
 //     put PATH TEXT    writes to a file of the project, which a command shouldn't do
 //     time OUTPUT      writes the time there, in milliseconds
 //     mode OUTPUT N    sets the staged output's mode, in octal
+//     owner OUTPUT U G sets its user and group, by number
+//     tag OUTPUT K=V   sets its extended attribute user.K
 //     swap A B         exchanges two files, folders or links, by three renames
 //     link OUTPUT TO   makes a symbolic link there
 //     list WORD...     writes the words to $DEPS as one line, if the step has deps
@@ -16,6 +18,7 @@ import file_details
 import io
 import system
 import tasks
+import unix { FileControl }
 
 // Writes in two halves and syncs neither, so that a kill or a power loss can leave a part.
 fn write_slowly(path: Str, contents: [u8]) {
@@ -37,6 +40,16 @@ fn write_list(contents: [u8]) {
   if Env.get("DEPS") is some(path) { write_slowly(path, contents) }
 }
 
+fn number(digits: Str) -> Int { digits.to_int() else panic("it's a number") }
+
+pub fn set_attribute(path: Str, setting: Str) {
+  (name, some(value)) = setting.cut('=') else panic("an attribute has a value")
+  file = io.open_to_write(system.any_path(path), durable: false)
+  if FileControl.set_attribute(file.handle, "user.{name}", value) is :failed(reason) {
+    fail file.error(reason)
+  }
+}
+
 fn interpret(line: Str, inputs: [Text]) -> u8 {
   stage = Env.get("STAGE") else panic("every command gets STAGE")
   for command in line.split(';') {
@@ -50,6 +63,9 @@ fn interpret(line: Str, inputs: [Text]) -> u8 {
         system.any_path("{stage}/{output}"),
         digits.parse_digits(8) else panic("a mode is octal"),
       )
+      ["owner", output, user, group] =>
+        file_details.chown(system.any_path("{stage}/{output}"), number(user), number(group))
+      ["tag", output, setting] => set_attribute("{stage}/{output}", setting)
       ["swap", first, second] => swap_names(first, second)
       ["link", output, target] =>
         file_details.make_symlink(system.any_path(target), system.any_path("{stage}/{output}"))

@@ -4,6 +4,7 @@ import io
 import sim
 import system
 import tasks
+import unix { FileInfo }
 import server/scenarios {
   CommandResult, main_host, power_loss, read_file, remove_file, run_command, start_command, wait,
   write_file,
@@ -1255,5 +1256,113 @@ test "with an older receipt, a file is left alone if it has the new mode" with s
     for path in ["a", "x"] { write_file(path, "hi\n") }
     set_mode("x", mine)
     expect left_alone(["x"]).has("x") == (mine == 0o644) and mode_of("x") == 0o644
+  })
+}
+
+// All that a file has, apart from its bytes and its times. Its attributes are sorted.
+data Properties { mode: Int, user: Int, group: Int, attributes: List<Text> }
+
+fn properties_of(path: Path) -> Properties {
+  main_host().run_function(() => {
+    file = io.open(path)
+    found = file_details.metadata_of(file)
+    attributes: List<Text> = file_details.attributes(file).map(bytes => {
+      name = bytes.utf8_lossy()
+      :ok(value) = FileInfo.get_attribute(file.handle, name) else panic("it was listed")
+      "{name.trim_prefix("user.")}={value.utf8_lossy()}"
+    })
+
+    Properties {
+      mode: found.mode,
+      user: found.user,
+      group: found.group,
+      attributes: attributes.sorted(),
+    }
+  })
+}
+
+// A few of each, so that the step and I often choose the same.
+table Mode | bits: Int {
+  usual    | 0o644
+  private  | 0o600
+}
+
+type Id = Int where 0 <= it <= 2
+
+table Tag | setting: Str {
+  empty   | "k="
+  one     | "k=1"
+  two     | "k=2"
+  other   | "j=1"
+  longer  | "k1="
+}
+
+type Change = mode(Mode) | user(Id) | group(Id) | tag(Tag) | untag
+type Turn = by_me(Change) | by_step(Change) | rerun
+
+fn Properties.change(edit self, change: Change) {
+  match change {
+    :mode(mode) => @mode = mode.bits
+    :user(id) => @user = id
+    :group(id) => @group = id
+    :tag(tag) => {
+      @attributes.retain(setting => setting.cut('=').0 != tag.setting.cut('=').0)
+      @attributes.push(tag.setting)
+      @attributes.sort()
+    }
+    :untag => _ = @attributes.pop()
+  }
+}
+
+// Declares a step s that gives x these properties, in an order that changes with `round`.
+fn step_making(made: Properties, round: Int) -> Text {
+  var commands: List<Text> = made.attributes.map(setting => "tag x {setting}")
+  commands.push("mode x {made.mode.to_radix(8, 3)}")
+  if round % 2 == 0 { commands.reverse() }
+  commands.push("owner x {made.user} {made.group}")
+  one_step("size unused{round}; join x; {commands.join("; ")}") + "step t\nin x\nout y\nrun join y"
+}
+
+fn change_by_hand(change: Change) {
+  main_host().run_function(() => match change {
+    :mode(mode) => file_details.chmod("x", mode.bits)
+    :user(id) => file_details.chown("x", id, none)
+    :group(id) => file_details.chown("x", none, id)
+    :tag(tag) => fake_shell.set_attribute("x", tag.setting)
+    :untag => {}  // The fake disk has no call for it.
+  })
+}
+
+test "whatever a step changes about its output takes effect, and otherwise my changes stay" (
+  turns: [Turn; 8],
+) with scenarios {
+  with_project(() => {
+    var made = Properties { mode: 0o644, user: 0, group: 0, attributes: [] }
+    write_file("Wholefile", step_making(made, turns.size))
+    expect run_command("").exit_code == 0
+    for round, turn in turns {
+      if turn is :by_me(change) {
+        change_by_hand(change)
+        expect run_command("") == printed(["s: up to date", "t: up to date"])
+        continue
+      }
+
+      (last, had, was) = (made, properties_of("x"), identity("x"))
+      if turn is :by_step(change) { made.change(change) }
+      write_file("Wholefile", step_making(made, round))
+      expect run_command("") == printed([
+        "s: running, because its commands changed",
+        "s: installed x (same as before)",
+        "t: up to date",
+      ])
+
+      now = properties_of("x")
+      if made.mode != last.mode { expect now.mode == made.mode }
+      if made.user != last.user { expect now.user == made.user }
+      if made.group != last.group { expect now.group == made.group }
+      if made.attributes != last.attributes { expect now.attributes == made.attributes }
+      if made == last or made == had { expect identity("x") == was }
+      expect now == if identity("x") == was { had } else { made }
+    }
   })
 }
