@@ -1,9 +1,7 @@
 # Notes
 
 ## Open questions
-- Should an output be installed when its step gives it the same bytes and a new mode, such as 600 for
-  644? Only the executable bit counts toward being up to date. But I took this as "comes out
-  different", since otherwise a `chmod` that's added to a command would never take effect.
+None.
 
 ## Rules that must always hold
 1. A file that was cut short, by a kill or anything else, never looks up to date. README.md says
@@ -26,7 +24,8 @@
     than that run read.
 12. When a step that has a receipt runs again and brings me nothing new in an output, my file keeps
     its inode and its time.
-13. An output that comes out different is always installed.
+13. An output that comes out different is always installed, even if that's only in its mode, owner,
+    group or extended attributes.
 
 ## Other rules
 - Steps run one at a time. After a failure, those that don't need the failed step still run.
@@ -69,9 +68,10 @@
 - My file is left alone only if it has the new bytes both before the step's commands and after them.
   That goes by the file, while `(same as before)` goes by the receipt. So one that was edited by hand
   is replaced, unless the step now makes just that, even for an output that's newly declared.
-- It also needs the new executable bit. The rest of its mode may differ only if the step made the same
-  mode as last time, so my own `chmod` stays. An older receipt doesn't record that mode, so then any
-  difference has the output installed.
+- It also needs the new executable bit. The rest of its mode, its owner, its group and its set of
+  extended attributes may each differ only if the step made the same of that as last time. If an older
+  receipt doesn't record one of them, any difference in that one has the output installed.
+- An output that's installed has only what its step gave it, so all my own changes to the old file go.
 - A file that's left alone is synced to the disk, as an installed one is, and keeps its hard links.
 - An output that's no longer declared is left where it is.
 - Anything else that a command leaves in its staging folder is discarded.

@@ -24,6 +24,9 @@ spec fn was_staged(step: Step, made: Made) -> Bool {
       and found.sha256 == made.sha256
       and made.is_executable == some(found.is_executable)
       and made.mode == some(found.mode)
+      and made.user == some(found.user)
+      and made.group == some(found.group)
+      and made.attributes == found.attributes
   }
 }
 
@@ -43,6 +46,9 @@ fn read_staged(project: io.Folder, step: Step) -> List<Made> {
       sha256: found.sha256,
       is_executable: found.is_executable,
       mode: found.mode,
+      user: found.user,
+      group: found.group,
+      attributes: found.attributes,
     })
   }
 
@@ -171,8 +177,8 @@ pub fn run(
       and result.outputs.map(output => output.path) == step.outputs
   }
 
-  // Each output's checksum and mode in it are those of the staged file, as read after
-  // the last command and before anything is installed.
+  // All that it says of an output is true of the staged file, as read after the last command and
+  // before anything is installed.
   claim before receipt_files.save(_, _, saved) {
     every made in saved.outputs { was_staged(step, made) }
   }

@@ -3,13 +3,22 @@ import codec
 import file_details
 import io
 import sha256
+import system { FsError }
 import tasks
+import unix { FileInfo }
 import ./receipt { Output }
 
 const owner_may_execute = 0o100
 
 // All that counts of an output's file.
-pub data Found { sha256: Text, is_executable: Bool, mode: Int }
+pub data Found {
+  sha256: Text,
+  is_executable: Bool,
+  mode: Int,
+  user: Int,
+  group: Int,
+  attributes: Text?,  // A checksum of its extended attributes, or none if one can't be read.
+}
 
 pub fn of_open_file(file: io.File) -> Text {
   var hash = sha256.Sha256.new()
@@ -21,6 +30,36 @@ pub fn of_open_file(file: io.File) -> Text {
   codec.hex(hash.digest())
 }
 
+// Whether an attribute is out of reach, and not just hidden by a passing fault.
+fn means_unreadable(reason: FsError) -> Bool {
+  reason is :missing | :denied | :too_large | :invalid | :unsupported
+}
+
+fn of_attributes(file: io.File) -> Text? {
+  names = file_details.attributes(file) catch e {
+    if not means_unreadable(e.reason) { fail e }
+    if e.reason is not :unsupported { return none }
+    []  // This disk has none.
+  }
+
+  var hash = sha256.Sha256.new()
+  for name in names.sorted() {
+    value = match FileInfo.get_attribute(file.handle, try name.utf8()) {
+      :ok(value) => value
+      :failed(reason) => if means_unreadable(reason) {
+        return none
+      } else {
+        fail file.error(reason)
+      }
+    }
+
+    hash.add(sha256.sha256(name))
+    hash.add(sha256.sha256(value))
+  }
+
+  codec.hex(hash.digest())
+}
+
 // Reads a regular file inside the project, following no link.
 pub fn of_file(project: io.Folder, path: Str) -> Found {
   claim before io.Folder.open(_, opened) { opened == path }
@@ -28,17 +67,30 @@ pub fn of_file(project: io.Folder, path: Str) -> Found {
     last of_open_file returned sha256 and sha256 == result.sha256
   }
 
+  claim if succeeds {
+    last of_attributes returned attributes and attributes == result.attributes
+  }
+
   // Of the mode's three octal digits, the owner's is odd if the owner may execute the file.
   claim if succeeds {
     last file_details.metadata_of returned metadata
       and result.mode == metadata.mode
+      and result.user == metadata.user
+      and result.group == metadata.group
       and result.is_executable == (metadata.mode / 64 % 2 == 1)
   }
 
   file = project.open(path)
   sha256 = of_open_file(file)
-  mode = file_details.metadata_of(file).mode
-  Found { sha256, is_executable: (mode & owner_may_execute) != 0, mode }
+  metadata = file_details.metadata_of(file)
+  Found {
+    sha256,
+    is_executable: (metadata.mode & owner_may_execute) != 0,
+    mode: metadata.mode,
+    user: metadata.user,
+    group: metadata.group,
+    attributes: of_attributes(file),
+  }
 }
 
 fn of_output(project: io.Folder, path: Str) -> Output {

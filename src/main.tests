@@ -1259,6 +1259,24 @@ test "with an older receipt, a file is left alone if it has the new mode" with s
   })
 }
 
+test "with an older receipt, any other owner, group or attribute gets an output installed"
+    with scenarios {
+  mine: Change? = each(none, :user(1), :group(1), :tag(:empty))
+  with_project(() => {
+    sum = `"sha256":"98ea6e4f216f2fb4b69fff9b3a44842c38686ca685f3f55dc48c5d3fb1107be4"`
+    output = `{"path":"x",` + sum + `,"is_executable":false,"mode":420}`
+    files = `"inputs":[{"path":"a",` + sum + `}],"outputs":[` + output + "]"
+    write_file(".whole/receipts/s", `{"commands":["join x"],` + files + "}")
+    write_file("Wholefile", one_step("join x"))
+    for path in ["a", "x"] { write_file(path, "hi\n") }
+    made = properties_of("x")
+    if mine is some(change) { change_by_hand(change) }
+    expect is_up_to_date()
+    write_file("Wholefile", one_step("join x; sleep"))
+    expect left_alone(["x"]).has("x") == (mine is none) and properties_of("x") == made
+  })
+}
+
 // All that a file has, apart from its bytes and its times. Its attributes are sorted.
 data Properties { mode: Int, user: Int, group: Int, attributes: List<Text> }
 

@@ -8,23 +8,30 @@ fn means_spoiled(error: io.Error) -> Bool {
   error.reason is :missing | :not_folder | :is_folder | :not_file | :link | :denied
 }
 
-// Whether `made` has nothing that the file lacks. If its mode is the one that the step made last
-// time, any difference is the user's own chmod.
-fn brings_nothing_new(made: Made, last_mode: Int?, file: Found) -> Bool {
+// If the step made the same as last time, any difference from the file is the user's own change.
+// What isn't known matches nothing.
+fn is_familiar<T: Equal>(made: T?, last_made: T?, in_file: T?) -> Bool {
+  made is not none and (made == in_file or made == last_made)
+}
+
+// Whether `made` has nothing that the file lacks.
+fn brings_nothing_new(made: Made, last_made: read Made?, file: Found) -> Bool {
   made.sha256 == file.sha256
     and made.is_executable == some(file.is_executable)
-    and made.mode is some(mode)
-    and (mode == file.mode or last_mode == mode)
+    and is_familiar(made.mode, last_made?.mode, some(file.mode))
+    and is_familiar(made.user, last_made?.user, some(file.user))
+    and is_familiar(made.group, last_made?.group, some(file.group))
+    and is_familiar(made.attributes, last_made?.attributes, file.attributes)
 }
 
 // The file is read again, since it may have been damaged while the commands ran.
-fn is_in_place(project: io.Folder, made: Made, last_mode: Int?) -> Bool {
+fn is_in_place(project: io.Folder, made: Made, last_made: read Made?) -> Bool {
   now = checksums.of_file(project, made.path) catch e {
     if means_spoiled(e) { return false }
     fail e
   }
 
-  brings_nothing_new(made, last_mode, now)
+  brings_nothing_new(made, last_made, now)
 }
 
 // Whether the old file was just read, and has all that the step has made.
@@ -35,16 +42,28 @@ spec fn loses_nothing(made: Made, earlier: [Made]) -> Bool {
       and made.is_executable == some(file.is_executable)
       and (made.mode == some(file.mode)
         or any last_time in earlier { last_time.path == path and last_time.mode == made.mode })
+      and (made.user == some(file.user)
+        or any last_time in earlier { last_time.path == path and last_time.user == made.user })
+      and (made.group == some(file.group)
+        or any last_time in earlier { last_time.path == path and last_time.group == made.group })
+      and made.attributes is not none
+      and (made.attributes == file.attributes or any last_time in earlier {
+        last_time.path == path and last_time.attributes == made.attributes
+      })
   }
 }
 
-// Whether the old file couldn't be read, or was found to differ.
+// Whether the old file couldn't be read or compared, or was found to differ.
 spec fn was_found_wanting(made: Made) -> Bool {
   checksums.of_file(_, made.path) failed _ or any checksums.of_file(_, path) returned file {
     path == made.path
       and (file.sha256 != made.sha256
         or made.is_executable != some(file.is_executable)
-        or made.mode != some(file.mode))
+        or made.mode != some(file.mode)
+        or made.user != some(file.user)
+        or made.group != some(file.group)
+        or made.attributes is none
+        or made.attributes != file.attributes)
   }
 }
 
@@ -72,8 +91,7 @@ pub fn to_keep(project: io.Folder, saved: Saved, before: [Output], staged: [Made
   :found(earlier) = saved else return kept
   last_made = Map.of(earlier.outputs, output => (output.path, output))
   for at, made in staged {
-    last_mode = last_made.get(made.path)?.mode
-    if before[at].sha256 == made.sha256 and is_in_place(project, made, last_mode) {
+    if before[at].sha256 == made.sha256 and is_in_place(project, made, last_made.get(made.path)) {
       kept.add(made.path)
     }
   }

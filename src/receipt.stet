@@ -3,12 +3,16 @@ import json { Json }
 
 pub data Checksum { path: Text, sha256: Text }
 
-// An output as its step finished it. Older receipts lack its mode, or its executable bit too.
+// An output as its step finished it. Older receipts lack some or all of the optional fields.
 pub data Made {
   path: Text,
   sha256: Text,
   is_executable: Bool?,
-  mode: Int? = none,  // Only for telling whether a later run makes another.
+  // These are only for telling whether a later run makes something else.
+  mode: Int? = none,
+  user: Int? = none,
+  group: Int? = none,
+  attributes: Text? = none,  // A checksum of its extended attributes, if they could all be read.
 }
 
 pub fn Made.checksum(self) -> Checksum { Checksum { path: @path, sha256: @sha256 } }

@@ -88,3 +88,22 @@ if command -v setcap > /dev/null; then
   build 0
   [ -z "$(getcap x)" ] || die "x kept its capability"
 fi
+
+# An attribute whose name isn't UTF-8.
+odd='python3 -c "import os, sys; os.setxattr(sys.argv[1], b\"user.\\xff\", sys.argv[2].encode())"'
+show='import os; print([os.getxattr("x", n) for n in os.listxattr("x") if n.startswith("user.")])'
+for value in one two; do
+  one_step "cp a \"\$OUT\"; $odd \"\$OUT\" $value"
+  build 0
+  [ "$(python3 -c "$show")" = "[b'$value']" ] || die "x has the attributes $(python3 -c "$show")"
+  prints 's: up to date'
+done
+one_step 'cp a "$OUT"'
+build 0
+[ "$(python3 -c "$show")" = '[]' ] || die "x kept its attribute"
+
+# If I add one myself, it stays.
+eval "$odd x mine"
+one_step 'cp a "$OUT"; true'
+build 0
+[ "$(python3 -c "$show")" = "[b'mine']" ] || die "x lost my attribute"
