@@ -3,8 +3,58 @@
 set -e
 . "$(dirname "$0")/helpers.sh"
 
+# Each step copies the file that it lists. Wherever the project goes, each output has to be what a
+# clean build there would make, and only a step that named the old place may run for that.
+for how in 'cp -a' mv; do
+  (
+    mkdir -p one/project/inc one/project2 two
+    for file in one/project/inc/h one/beside one/project2/h; do echo "$file" > $file; done
+    echo two/beside > two/beside
+    ln -s project one/alias
+    export TOP="$PWD"
+    cd one/alias  # So $PWD has a link in it.
+    ln -s "$TOP/one/project2" away
+    declare_step() {
+      printf 'step %s\nout %s\ndeps\nrun %s; cp "%s" "$OUT"; echo "x: %s" > "$DEPS"\n' \
+        "$1" "$1" "${3:-:}" "$2" "$2" >> Wholefile
+    }
+    declare_step by-pwd '$PWD/inc/h'
+    declare_step by-real-path '$(pwd -P)//./inc/h'
+    declare_step by-way-of '$PWD/../beside'
+    declare_step by-link '$PWD/away/h'
+    declare_step by-stage '$STAGE/../../../inc/h'
+    declare_step by-stage-beside '$STAGE/../../../../beside'
+    declare_step by-stage-link '.whole/stage/by-stage-link/l/h' 'ln -s "$PWD/inc" "$STAGE/l"'
+    declare_step stays-relative away/h
+    declare_step stays-above ../../one/beside
+    declare_step stays-outside '$TOP/one/project2/h'
+    declare_step stays-system /bin/sh
+    declare_step stays-staged '$STAGE/own' 'echo own > "$STAGE/own"'
+    build 0
+
+    new=$(printf 'new\377')
+    cd "$TOP"
+    $how one/project "two/$new"
+    cd "two/$new"
+    echo edited > inc/h
+    build 0
+    for step in by-*; do
+      grep -q "^$step: running, because the project was moved or copied" log || die "$(cat log)"
+    done
+    for step in stays-*; do says "$step: up to date"; done
+    build 0
+    ! grep running log || die "that was in the second build"
+
+    cksum by-* stays-* > made
+    rm -r .whole by-* stays-*
+    build 0
+    holds made "$(cksum by-* stays-*)"
+  )
+  rm -r one two
+done
+
 if ! command -v cc > /dev/null; then
-  echo "this needs cc" > "$SKIP_FILE"
+  echo "the last part needs cc" > "$SKIP_FILE"
   exit 0
 fi
 
