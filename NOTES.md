@@ -1,7 +1,8 @@
 # Notes
 
 ## Open questions
-None.
+- Should an absolute path in the staging folder, such as `$STAGE/own.h`, tie a step to the project's
+  place? It goes through the project's folder, but it's ignored in every other way, so I took it not to.
 
 ## Rules that must always hold
 1. A file that was cut short, by a kill or anything else, never looks up to date. README.md says
@@ -21,7 +22,8 @@ None.
 10. An output that has lost or gained its executable bit since its receipt recorded it never looks up
     to date, and rebuilding it with the same bytes triggers no later step.
 11. A step is never up to date if a file that its last finished run listed is gone, or has other bytes
-    than that run read.
+    than that run read, or was named by an absolute path through the project's folder, which is now
+    elsewhere. A receipt from before places were recorded still stands.
 12. When a step that has a receipt runs again and brings me nothing new in an output, my file keeps
     its inode and its time.
 13. An output that comes out different is always installed, even if that's only in its mode, owner,
@@ -90,6 +92,9 @@ None.
 - A folder or a link in the place of `$DEPS` counts as not writing it. An empty list is fine.
 - A listed path is in the staging folder if it ends up there, even if the file is gone. One that only
   passes through, by a link or `..`, is a found input, and is spelled as it stands once it has left.
+- The project's place is its path with links resolved, and a listed path counts as going through it
+  even by a link, or if it leaves again. A relative one doesn't, unless it passes through the staging
+  folder and is then spelled as an absolute one.
 - A found input that I'm no longer allowed to read is a cause too: `input PATH can't be read`.
 - A recorded input that the new run doesn't list may change during that run. If it's listed and
   was removed, it "changed while it ran", while a newly found one "isn't a file".

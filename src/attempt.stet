@@ -3,7 +3,7 @@ import io
 import tasks
 import ./checksums
 import ./folder_watch { FolderWatch }
-import ./found_inputs
+import ./found_inputs { Confirmed }
 import ./inputs { Reading }
 import ./old_outputs
 import ./reader { Reader }
@@ -123,7 +123,7 @@ pub fn run(
       last found_inputs.confirm returned found
         and last FolderWatch.moved returned moved
         and last FolderWatch.moved_unforeseen returned unforeseen
-        and every reading in found {
+        and every reading in found.readings {
           every folder in reading.folders { not moved.has(folder) and not unforeseen.has(folder) }
         }
     }
@@ -133,15 +133,16 @@ pub fn run(
     FolderWatch.moved returned _
       and staging.next_tick returned tick
       and last found_inputs.confirm returned found
-      and asked == found.flat_map(reading => reading.folders)
+      and asked == found.readings.flat_map(reading => reading.folders)
   }
 
   claim if succeeds {
     match result.found {
       some(sums) => step.has_deps
         and last found_inputs.confirm returned found
-        and sums == found.map(reading => reading.checksum)
-      none => not step.has_deps
+        and sums == found.readings.map(reading => reading.checksum)
+        and result.root == found.root
+      none => not step.has_deps and result.root is none
     }
   }
 
@@ -217,18 +218,19 @@ pub fn run(
   )
   outputs = read_staged(project, step)
   for reading in readings { inputs.confirm(reading) }
-  found: List<Reading> = if start is some(tick) {
+  found = if start is some(tick) {
     found_inputs.confirm(project, edit reader, step, tick, readings, recorded)
   } else {
-    []
+    Confirmed {}
   }
 
   // This comes last, since a folder could be put back just before its input was confirmed.
   moved = watch.moved(project, step)
   expect_unmoved(readings, moved)
   if start is some(tick) {
-    expect_unmoved(found, moved)
-    expect_unmoved(found, watch.moved_unforeseen(found.flat_map(reading => reading.folders), tick))
+    expect_unmoved(found.readings, moved)
+    folders = found.readings.flat_map(reading => reading.folders)
+    expect_unmoved(found.readings, watch.moved_unforeseen(folders, tick))
   }
 
   // The old receipt stays until the end. A mix of old and new outputs doesn't match it.
@@ -236,7 +238,8 @@ pub fn run(
     commands: step.commands,
     inputs: readings.map(reading => reading.checksum),
     outputs,
-    found: if step.has_deps { found.map(reading => reading.checksum) } else { none },
+    found: if step.has_deps { found.readings.map(reading => reading.checksum) } else { none },
+    root: found.root,
   }
 
   staging.install(project, step, old_outputs.to_keep(project, standing, old_files, outputs))

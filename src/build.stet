@@ -61,7 +61,7 @@ fn list_outputs(earned: Receipt, saved: Saved) -> Text {
 // Runs the step unless its receipt matches, and returns the receipt that now stands.
 fn Build.bring_up_to_date(edit self, step: Step) -> Receipt {
   // No declared file is left out of the decision, or of the check for changed inputs.
-  claim before receipt.causes(_, commands, has_deps, read_inputs, _, read_outputs) {
+  claim before receipt.causes(_, _, commands, has_deps, read_inputs, _, read_outputs) {
     commands == step.commands
       and has_deps == step.has_deps
       and read_inputs.size == step.inputs.size
@@ -70,9 +70,10 @@ fn Build.bring_up_to_date(edit self, step: Step) -> Receipt {
       and (every at, path in step.outputs { read_outputs[at].path == path })
   }
 
-  // The decision is made on this step's own receipt, and on the checksums that were just read.
-  claim before receipt.causes(saved, _, _, read_inputs, _, read_outputs) {
+  // The decision is made on this step's own receipt, and on the place and checksums just read.
+  claim before receipt.causes(saved, root, _, _, read_inputs, _, read_outputs) {
     receipt_files.load(_, step) returned saved
+      and io.real_path(_) returned root
       and checksums.of_outputs(_, step.outputs) returned read_outputs
       and every input in read_inputs {
         any inputs.read(_, _) returned reading { reading.checksum == input }
@@ -80,7 +81,7 @@ fn Build.bring_up_to_date(edit self, step: Step) -> Receipt {
   }
 
   // It covers every found input that the receipt records, each by the bytes that it has now.
-  claim before receipt.causes(saved, _, _, _, found, _) {
+  claim before receipt.causes(saved, _, _, _, _, found, _) {
     (if saved is :found(earlier) and earlier.found is some(recorded) {
       found.map(input => input.recorded) == recorded
     } else {
@@ -135,8 +136,9 @@ fn Build.bring_up_to_date(edit self, step: Step) -> Receipt {
 
   outputs = checksums.of_outputs(@project, step.outputs)
   saved = receipt_files.load(@project, step)
-  surveyed = found_inputs.survey(edit @reader, step, saved.found_inputs())
-  causes = receipt.causes(saved, step.commands, step.has_deps, sums, surveyed.inputs, outputs)
+  root = io.real_path(".")
+  surveyed = found_inputs.survey(edit @reader, root, step, saved.found_inputs())
+  causes = receipt.causes(saved, root, step.commands, step.has_deps, sums, surveyed.inputs, outputs)
   if causes.is_empty() and saved is :found(matching) {
     report.progress("{step.name}: up to date")
     return matching

@@ -83,6 +83,7 @@ pub fn of_file(project: io.Folder, path: Str) -> Found {
   file = project.open(path)
   sha256 = of_open_file(file)
   metadata = file_details.metadata_of(file)
+  prove ((metadata.mode & owner_may_execute) != 0) == (metadata.mode / 64 % 2 == 1) by bits
   Found {
     sha256,
     is_executable: (metadata.mode & owner_may_execute) != 0,

@@ -33,7 +33,7 @@ fn means_no_file(error: io.Error) -> Bool {
 // The found inputs that a receipt records, as they are now.
 pub data Survey { inputs: List<FoundInput> = [], readings: List<Reading> = [] }
 
-pub fn survey(edit reader: Reader, step: Step, recorded: [Checksum]) -> Survey {
+pub fn survey(edit reader: Reader, root: Str, step: Step, recorded: [Checksum]) -> Survey {
   // None is left out, and none is given a checksum that wasn't just read from its path.
   claim if succeeds { result.inputs.map(input => input.recorded) == recorded }
   claim if succeeds {
@@ -46,7 +46,6 @@ pub fn survey(edit reader: Reader, step: Step, recorded: [Checksum]) -> Survey {
     }
   }
 
-  root = io.real_path(".")
   declared = Set.of(step.inputs)
   var surveyed = Survey {}
   for input in recorded {
@@ -171,6 +170,19 @@ spec fn is_vouched_for(
       and (recorded.has(reading) or inputs.expect_older(reading, start) returned _))
 }
 
+// Whether the path that's recorded for a listed one may mean another file once the project has
+// moved. The two only differ if the listed one entered the staging folder, and so the project's.
+fn depends_on_root(listed: Str, reading: Reading, root: Str) -> Bool {
+  path = reading.checksum.path
+  (listed.starts_with("/") or path.starts_with("/"))
+    and (path != listed or root == "/" or reading.folders.has(root))
+}
+
+pub data Confirmed {
+  readings: List<Reading> = [],
+  root: Text? = none,  // The project's absolute path, if one of them depends on that.
+}
+
 // Returns the found inputs of a step whose commands began at `start` and have just ended, and fails
 // if one has changed since. Those in `confirmed` and `recorded` were read before the commands, and
 // the former have been read again already.
@@ -181,14 +193,14 @@ pub fn confirm(
   start: Stamp,
   confirmed: [Reading],
   recorded: [Reading],
-) -> List<Reading> {
+) -> Confirmed {
   // No listed path is left out, unless it's to be ignored.
   claim if succeeds {
     last read_list returned list and every listed in list {
       any admit(_, _, _, _, given) returned admitted {
         given == listed
           and if admitted is some(path) {
-            any reading in result { reading.checksum.path == path }
+            any reading in result.readings { reading.checksum.path == path }
           }
       }
     }
@@ -199,18 +211,32 @@ pub fn confirm(
   }
 
   claim if succeeds {
-    every reading in result { is_vouched_for(reading, start, confirmed, recorded) }
+    every reading in result.readings { is_vouched_for(reading, start, confirmed, recorded) }
+  }
+
+  // No absolute path through the project's folder is recorded without the project's place.
+  claim if succeeds {
+    any io.real_path(_) returned root {
+      every reading in result.readings {
+        if reading.checksum.path.starts_with("/") and reading.folders.has(root) {
+          result.root == root
+        }
+      }
+    }
   }
 
   reader.forget_outputs()
   root = io.real_path(".")
   declared = Set.of(step.inputs)
   (unchanged, known) = (by_path(confirmed), by_path(recorded))
-  var found = Map<Text, Reading>()
+  var found = Map<Text, Reading>(), needs_root = false
   paths = read_list(project, step)
   for at, listed in paths {
     invariant every path, reading in found { reading.checksum.path == path }
     invariant every _, reading in found { is_vouched_for(reading, start, confirmed, recorded) }
+    invariant needs_root
+      or every path, reading in found { not (path.starts_with("/") and reading.folders.has(root)) }
+
     invariant every done in paths[..at] {
       any admit(_, _, _, _, given) returned admitted {
         given == done and if admitted is some(path) { found.has(path) }
@@ -219,8 +245,9 @@ pub fn confirm(
 
     {
       if admit(edit reader, root, step, declared, listed) is some(path) {
-        found[path] =
-          unchanged.get(path) else read_unchanged(edit reader, path, known.get(path), start)
+        reading = unchanged.get(path) else read_unchanged(edit reader, path, known.get(path), start)
+        if depends_on_root(listed, reading, root) { needs_root = true }
+        found[path] = reading
       }
     } catch io.Error(error) {
       if means_no_file(error) { fail Refusal.not_a_file(listed) }
@@ -228,5 +255,5 @@ pub fn confirm(
     }
   }
 
-  found.values()
+  Confirmed { readings: found.values(), root: if needs_root { root } else { none } }
 }

@@ -777,6 +777,21 @@ test "declaring a found input hides no change to it" with scenarios {
   })
 }
 
+test "a receipt from another place gives the first cause, and an older one stands" with scenarios {
+  with_found("x: /here/a", () => {
+    saved = read_file(".whole/receipts/s") else panic("the step finished")
+    write_file(".whole/receipts/s", saved.replace(`,"root":"/here"`, ""))
+    expect read_file(".whole/receipts/s") != saved and is_up_to_date()
+
+    write_file(".whole/receipts/s", saved.replace("/here", "/there"))
+    write_file("Wholefile", finding("copy-list list; join x; sleep"))
+    expect run_command("") == ran_because(
+      "the project was moved or copied; its commands changed; input /there/a is missing"
+    )
+    expect is_up_to_date()
+  })
+}
+
 test "a listed path in the staging folder is ignored, however it's spelled" with scenarios {
   path = each("$STAGE/own", "$STAGE/x", "$STAGE/gone/../own", "d/../.whole/stage/s//gone", "in/own")
   with_project(() => {

@@ -22,6 +22,7 @@ pub data Receipt {
   inputs: List<Checksum>,
   outputs: List<Made>,
   found: List<Checksum>? = none,  // The inputs that it listed, or none if it had no deps line.
+  root: Text? = none,  // The project's absolute path, if it listed a path that depends on that.
 }
 
 pub Receipt is Json { is_saved = true }
@@ -44,6 +45,7 @@ pub data Output { path: Text, sha256: Text?, is_executable: Bool }
 pub type Cause =
   | no_receipt
   | damaged_receipt
+  | project_moved
   | commands_changed
   | deps_line_changed
   | input_list_changed
@@ -59,6 +61,7 @@ pub fn Cause.message(self) -> Text {
   match self {
     :no_receipt => "it has no receipt"
     :damaged_receipt => "its receipt is damaged"
+    :project_moved => "the project was moved or copied"
     :commands_changed => "its commands changed"
     :deps_line_changed => "its deps line changed"
     :input_list_changed => "its list of inputs changed"
@@ -90,10 +93,15 @@ spec fn all_unchanged(found: [FoundInput]) -> Bool {
   }
 }
 
+spec fn is_from_elsewhere(receipt: Receipt, root: Str) -> Bool {
+  receipt.root is some(recorded) and recorded != root
+}
+
 // Whether a cause's message is true of this receipt and these files.
 spec fn is_true(
   cause: Cause,
   receipt: Receipt,
+  root: Str,
   commands: [Text],
   has_deps: Bool,
   inputs: [Checksum],
@@ -102,6 +110,7 @@ spec fn is_true(
 ) -> Bool {
   match cause {
     :no_receipt | :damaged_receipt => false
+    :project_moved => is_from_elsewhere(receipt, root)
     :commands_changed => receipt.commands != commands
     :deps_line_changed => has_deps == (receipt.found is none)
     :input_list_changed => receipt.inputs.size != inputs.size
@@ -192,9 +201,10 @@ fn output_causes(recorded: [Made], outputs: [Output]) -> List<Cause> {
 }
 
 // Returns the reasons to run a step, of which there are none if it's up to date. The order of its
-// files counts, since a command gets them in that order.
+// files counts, since a command gets them in that order. `root` is the project's absolute path.
 pub fn causes(
   saved: Saved,
+  root: Str,
   commands: [Text],
   has_deps: Bool,
   inputs: [Checksum],
@@ -202,9 +212,10 @@ pub fn causes(
   outputs: [Output],
 ) -> List<Cause> {
   // A step is up to date exactly when its commands, its deps line, its declared and found inputs
-  // and all its outputs match its receipt.
+  // and all its outputs match its receipt, and so does the project's place if that's recorded.
   claim result.is_empty()
     == (saved is :found(receipt)
+      and not is_from_elsewhere(receipt, root)
       and receipt.commands == commands
       and has_deps == (receipt.found is not none)
       and receipt.inputs == inputs
@@ -228,12 +239,17 @@ pub fn causes(
     }
   }
 
+  // A move is the first cause, since it may explain the others.
+  claim if saved is :found(receipt) and is_from_elsewhere(receipt, root) {
+    result.first() == :project_moved
+  }
+
   // No reason is false.
   claim match saved {
     :absent => result == [:no_receipt]
     :damaged => result == [:damaged_receipt]
     :found(receipt) => every cause in result {
-      is_true(cause, receipt, commands, has_deps, inputs, found, outputs)
+      is_true(cause, receipt, root, commands, has_deps, inputs, found, outputs)
     }
   }
 
@@ -242,6 +258,7 @@ pub fn causes(
     :damaged => [:damaged_receipt]
     :found(receipt) => {
       var of_step = List<Cause>()
+      if receipt.root is some(recorded) and recorded != root { of_step.push(:project_moved) }
       if receipt.commands != commands { of_step.push(:commands_changed) }
       if has_deps != (receipt.found is not none) { of_step.push(:deps_line_changed) }
       of_declared = input_causes(receipt.inputs, inputs)

@@ -17,12 +17,14 @@ fn outputs(x: Text?, y: Text?) -> List<Output> {
 }
 
 fn explain(commands: [Text], inputs: [Checksum], now: [Output]) -> Text {
-  causes(:found(receipt), commands, false, inputs, [], now).map(cause => cause.message()).join("; ")
+  causes(:found(receipt), "/here", commands, false, inputs, [], now)
+    .map(cause => cause.message())
+    .join("; ")
 }
 
 expect explain(["make"], receipt.inputs, outputs("3", "4")) == ""
-expect causes(:absent, [], false, [], [], []) == [:no_receipt]
-expect causes(:damaged, [], false, [], [], []) == [:damaged_receipt]
+expect causes(:absent, "/here", [], false, [], [], []) == [:no_receipt]
+expect causes(:damaged, "/here", [], false, [], [], []) == [:damaged_receipt]
 
 test "one output that doesn't match is enough" {
   expect explain(["make"], receipt.inputs, outputs("3", none)) == "output y is missing"
