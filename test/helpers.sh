@@ -41,3 +41,18 @@ eventually() {
 has_ended() {
   [ ! -e "/proc/$1/exe" ]
 }
+
+# Has later builds bound by file modes, as an ordinary user's are. Root's give up that right.
+obey_modes() {
+  [ "$(id -u)" = 0 ] || return 0
+  bound='setpriv --inh-caps=-all --bounding-set=-dac_override,-dac_read_search,-fowner'
+  if ! $bound true 2> /dev/null; then
+    echo "as root, this needs setpriv" > "$SKIP_FILE"
+    exit 0
+  fi
+
+  printf '#!/bin/sh\nexec %s "$UNBOUND" "$@"\n' "$bound" > bound
+  chmod +x bound
+  export UNBOUND="$PROGRAM"
+  PROGRAM=$PWD/bound
+}

@@ -1,0 +1,36 @@
+#!/bin/sh
+# Folders whose modes are in the way, for a user who's bound by them.
+set -e
+. "$(dirname "$0")/helpers.sh"
+
+obey_modes
+trap 'chmod -R u+rwx .' EXIT
+umask 022
+
+has_mode() {
+  [ "$(stat -c %a "$1")" = "$2" ] || die "expected mode $2 for $1, but got $(stat -c %a "$1")"
+}
+
+mkdir -p ro/pkg
+echo inside > ro/pkg/f
+echo pkg/f > ro/list
+chmod 444 ro/pkg/f
+chmod 555 ro/pkg ro
+tar cf pkg.tar -C ro pkg
+for command in \
+  'echo pkg/f > "$OUT"; tar xf pkg.tar -C "$STAGE"' \
+  'cp -a ro/. "$STAGE"' \
+  'echo pkg/f > "$OUT"; install -m 444 ro/pkg/f "$STAGE/pkg"; chmod 555 "$STAGE/pkg" "$STAGE"'
+do
+  rm -rf pkg .whole
+  echo old > list
+  printf 'step s\nout list pkg/f\nrun %s\n' "$command" > Wholefile
+  build 0
+  says 's: installed list, pkg/f'
+  holds list pkg/f
+  holds pkg/f inside
+  has_mode pkg/f 444
+  has_mode pkg 755
+  build 0
+  says 's: up to date'
+done
