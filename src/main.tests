@@ -648,6 +648,25 @@ test "a read-only folder in a staging folder doesn't block later builds" with sc
   })
 }
 
+test "no mode of a staging folder makes any difference to a step" with scenarios {
+  folder = each(".", "p", "p/q")
+  mode = each("0", "100", "200", "300", "400", "500", "600", "2555")
+  with_project(() => {
+    // If the runner lost its watch, the new files would look like a swap of d.
+    make = "join x; join p/y; join p/q/z; mode p/q/z 440; put new 1; put d/new 1; list x: b"
+    write_file(
+      "Wholefile",
+      "step s\nin d/a\nout x p/y p/q/z\ndeps\nrun {make}; mode {folder} {mode}",
+    )
+    write_file("x", "old")
+    expect run_command("")
+      == printed(["s: running, because it has no receipt", "s: installed x, p/y, p/q/z"])
+    expect contents_of(["x", "p/y", "p/q/z"]) == ["one", "one", "one"]
+    expect mode_of("p/q/z") == 0o440 and mode_of("p") == 0o755 and mode_of("p/q") == 0o755
+    expect is_up_to_date() and not has_staged_files()
+  })
+}
+
 // A step named s that makes x, and has deps.
 fn finding(command: Str) -> Text { "step s\nout x\ndeps\nrun {command}\n" }
 
