@@ -76,7 +76,8 @@
 - An output that's installed has only what its step gave it, so all my own changes to the old file go.
 - A file that's left alone is synced to the disk, as an installed one is, and keeps its hard links.
 - An output that's no longer declared is left where it is.
-- Anything else that a command leaves in its staging folder is discarded.
+- Anything else that a command leaves in its staging folder is discarded, and so are its folders' modes.
+  A read-only one doesn't stop an output from being installed, though it does bind the step's commands.
 - A kill or a disk fault during installation can leave some outputs old and some new, each whole. The
   next build runs that step again.
 - A second build in the same folder waits for the first, and for any command of a killed build that's

@@ -216,6 +216,7 @@ pub fn run(
     () => for line in step.commands { shell.run(line, root, step, lock) },
     (edit listening) => listening.listen(),
   )
+  staging.reopen(project, step)
   outputs = read_staged(project, step)
   for reading in readings { inputs.confirm(reading) }
   found = if start is some(tick) {

@@ -27,6 +27,7 @@ claim never uses files except [
   shell.run,
   staging.prepare,
   staging.next_tick,
+  staging.reopen,
   staging.install,
   staging.discard,
   staging.discard_leftovers,

@@ -24,6 +24,27 @@ pub fn prepare(project: io.Folder, step: Step) {
   }
 }
 
+// A command may have shut the folders that `prepare` made, as by unpacking a read-only archive.
+// This opens them again. Only files are installed, so a folder's mode is no part of the result.
+pub fn reopen(project: io.Folder, step: Step) {
+  claim never uses files except [files.read, file_details.set_metadata]
+
+  var seen = Set<Text>()
+  for output in step.outputs {
+    var folder = folder_of(step)
+    for name in output.split('/') {
+      if not seen.has(folder) {
+        found = file_details.metadata_in(project, folder) else break
+        if found.kind != :folder { break }
+        if (found.mode & 0o700) != 0o700 { file_details.set_metadata(project, folder, mode: 0o700) }
+        seen.add(folder)
+      }
+
+      folder.add("/{name}")
+    }
+  }
+}
+
 // Makes an empty folder in the step's staging folder, by a name that no output can have. It takes
 // the place of $DEPS, which has to have been read.
 pub fn leave_mark(project: io.Folder, step: Step) {
