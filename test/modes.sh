@@ -34,3 +34,28 @@ do
   build 0
   says 's: up to date'
 done
+
+# A step doesn't need an unrelated output, even if a found input has a hard link.
+mkdir linked
+cd linked
+echo header > h
+ln h h2
+cat > Wholefile <<'EOF'
+step c
+  out o
+  deps
+  run cp h "$OUT"; echo "o: h" > "$DEPS"
+step d
+  out priv/k
+  run echo k > "$OUT"
+EOF
+build 0
+chmod 0 priv
+build 0 c
+holds log 'c: up to date'
+
+sed -i "s|priv/k|$(printf '%0256d' 0)|" Wholefile
+rm -r .whole
+build 0 c
+holds log "$(printf '%s\n' 'c: running, because it has no receipt' 'c: installed o')"
+cd ..
