@@ -928,6 +928,40 @@ test "a hard link stops being an output once that output is replaced" with scena
   })
 }
 
+type Obstacle = shut | unsearchable | long_name | file_for_folder | circle | denied
+
+test "an output that can't be looked at makes no difference to a step that doesn't need it"
+    with scenarios {
+  obstacle = each(Obstacle.all)
+  with_project(() => {
+    output = if obstacle is :long_name { "k".repeat(256) } else { "priv/k" }
+    user = finding("copy-list list; join x")
+    write_file("Wholefile", "step d\nout {output}\nrun fail\n" + generator + user)
+    plant_half_output()
+    main_host().run_function(() => file_details.make_hard_link("b", "twin"))
+    if obstacle is not :file_for_folder | :circle { write_file("priv/k", "") }
+    match obstacle {
+      :shut => set_mode("priv", 0)
+      :unsearchable => set_mode("priv", 0o600)
+      :long_name => {}
+      :file_for_folder => write_file("priv", "")
+      :circle => main_host().run_function(() => file_details.make_symlink("priv", "priv"))
+      :denied => main_host().edit_disk(disk => disk.denied.push("priv/k"))
+    }
+
+    write_file("list", "x: b")
+    expect run_command("s") == printed(["s: running, because it has no receipt", "s: installed x"])
+    expect is_up_to_date()
+    write_file("b", "new")
+    expect run_command("s") == ran_because("input b changed")
+
+    // The outputs that can be looked at still count.
+    write_file("list", "x: b hard")
+    write_file("b", "newer")
+    expect_refused("input hard is made by step gen, and has to be declared")
+  })
+}
+
 fn changed(path: Str) -> Text { "input {path} changed while it ran, which voids the result" }
 
 // Sets up a step s that runs `command`, and then lists `path`. If it `is_recorded`, so did its last

@@ -49,6 +49,10 @@ fn Reader.outputs_linked_to(edit self, file: FileId) -> List<Text> {
 // If the route comes to an output that isn't `declared`, returns the name of that output's step.
 // `root` is the project's absolute path.
 pub fn Reader.undeclared_maker(edit self, route: Route, root: Str, declared: Set<Text>) -> Text? {
+  // Its callers would blame a failure on the route's own file, so trouble with an output causes
+  // none.
+  claim succeeds
+
   claim if succeeds and result is none {
     every place in route.spellings + [route.end] {
       if routes.in_project(place, root) is some(output) and @makers.has(output) {
