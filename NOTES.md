@@ -13,7 +13,8 @@
    even on the run that first finds it, within README.md's limits.
 5. No step runs on a declared output whose own step isn't finished, and nothing that was made from an
    unfinished step's output is installed, whether that input was declared or found. A declared hard
-   link to an output counts as a source, as README.md says.
+   link to an output counts as a source, as README.md says, and so does a found one if that output
+   can't be looked at.
 6. A step whose receipt matches isn't run, so a rebuilt output with the same bytes triggers nothing.
 7. I'm told why each step runs, and the reason is true.
 8. A background job that's still running when its line ends never gets an output installed, and my

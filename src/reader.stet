@@ -29,10 +29,11 @@ pub fn Reader.read(edit self, path: Str) -> Reading {
 // This has to be called whenever a command or an installation may have changed an output's inode.
 pub fn Reader.forget_outputs(edit self) { @linked_outputs = none }
 
+// An output that can't be looked at, for whatever reason, doesn't count as a link to anything.
 fn Reader.find_linked_outputs(self) -> Map<FileId, List<Text>> {
   var linked = Map<FileId, List<Text>>()
   for output, _ in @makers {
-    found = file_details.metadata_in(@project, output) catch io.Error { reason: :link, .. } { none }
+    found = file_details.metadata_in(@project, output) catch _ { none }
     if found is some(metadata) and routes.hard_linked(metadata) is some(file) {
       linked.get_or_insert(file, []).push(output)
     }
@@ -53,7 +54,7 @@ pub fn Reader.undeclared_maker(edit self, route: Route, root: Str, declared: Set
   // none.
   claim succeeds
 
-  claim if succeeds and result is none {
+  claim if result is none {
     every place in route.spellings + [route.end] {
       if routes.in_project(place, root) is some(output) and @makers.has(output) {
         declared.has(output)
