@@ -107,6 +107,7 @@
   still has it open for writing, since a write through a memory map might not show. The reason is
   `input PATH is open for writing, and may have changed while it ran`.
 - If it may have been in the middle of one long write, by README.md's rule, the reason is
-  `input PATH is large and had only just changed, so it may have changed while it ran`.
+  `input PATH is large and had only just changed, so it may have changed while it ran`. That rule
+  spares another name for a declared or recorded input, which was read beforehand.
 - A step with `deps` starts up to one tick of the disk's clock late, which is 10 ms at most, or 2 s on
   a file system with coarse times.

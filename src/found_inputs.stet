@@ -131,12 +131,19 @@ fn admit(edit reader: Reader, root: Str, step: Step, declared: Set<Text>, listed
 }
 
 // Returns a found input as it's been since `start`, or fails. A recorded one was read `before`
-// that.
-fn read_unchanged(edit reader: Reader, path: Str, before: read Reading?, start: Stamp) -> Reading {
+// that, as all of `earlier` were.
+fn read_unchanged(
+  edit reader: Reader,
+  path: Str,
+  before: read Reading?,
+  start: Stamp,
+  earlier: [Reading],
+) -> Reading {
   claim if succeeds {
     inputs.confirm(result) returned _ and match before {
       some(reading) => result == reading
-      none => result.checksum.path == path and inputs.expect_older(result, start) returned _
+      none =>
+        result.checksum.path == path and inputs.expect_older(result, start, earlier) returned _
     }
   }
 
@@ -146,7 +153,7 @@ fn read_unchanged(edit reader: Reader, path: Str, before: read Reading?, start: 
   }
 
   reading = reader.read(path)
-  inputs.expect_older(reading, start)
+  inputs.expect_older(reading, start, earlier)
   inputs.confirm(reading)  // Its stamps were taken before its bytes were read.
   reading
 }
@@ -167,7 +174,8 @@ spec fn is_vouched_for(
 ) -> Bool {
   confirmed.has(reading)
     or (inputs.confirm(reading) returned _
-      and (recorded.has(reading) or inputs.expect_older(reading, start) returned _))
+      and (recorded.has(reading)
+        or inputs.expect_older(reading, start, confirmed + recorded) returned _))
 }
 
 // Whether the path that's recorded for a listed one may mean another file once the project has
@@ -229,6 +237,7 @@ pub fn confirm(
   root = io.real_path(".")
   declared = Set.of(step.inputs)
   (unchanged, known) = (by_path(confirmed), by_path(recorded))
+  earlier = confirmed + recorded
   var found = Map<Text, Reading>(), needs_root = false
   paths = read_list(project, step)
   for at, listed in paths {
@@ -245,7 +254,8 @@ pub fn confirm(
 
     {
       if admit(edit reader, root, step, declared, listed) is some(path) {
-        reading = unchanged.get(path) else read_unchanged(edit reader, path, known.get(path), start)
+        reading = unchanged.get(path)
+          else read_unchanged(edit reader, path, known.get(path), start, earlier)
         if depends_on_root(listed, reading, root) { needs_root = true }
         found[path] = reading
       }

@@ -141,16 +141,19 @@ pub fn confirm(before: Reading) {
 }
 
 // Fails if an input that wasn't read beforehand may have changed since `start`, or a link to it
-// has.
-pub fn expect_older(reading: Reading, start: Stamp) {
+// has. `earlier` has the inputs that were read then, one of which may be this file by another name.
+pub fn expect_older(reading: Reading, start: Stamp, earlier: [Reading]) {
   claim if succeeds {
     last Clock.now returned now
       and every stamp in reading.stamps { not stamps.is_since(stamp, start, now) }
   }
 
-  // Nor may the write that last changed it have lasted that long.
+  // Nor may the write that last changed it have lasted that long, unless it had these bytes before.
   claim if succeeds {
-    reading.stamps.last() is some(own) and stamps.write_outlasting(own, start) is none
+    reading.stamps.last() is some(own)
+      and (stamps.write_outlasting(own, start) is none or any other in earlier {
+        other.stamps.last() == own and other.checksum.sha256 == reading.checksum.sha256
+      })
   }
 
   path = reading.checksum.path
@@ -163,10 +166,11 @@ pub fn expect_older(reading: Reading, start: Stamp) {
     fail MayBeMapped { path }
   }
 
-  if stamps.write_outlasting(own, start) is some(end) {
-    if end > now { _ = tasks.sleep(end - now) }  // Or the same write would void the next build too.
-    fail MayBeHalfWritten { path }
-  }
+  end = stamps.write_outlasting(own, start) else return
+  sha256 = reading.checksum.sha256
+  if earlier.any(other => other.stamps.last() == own and other.checksum.sha256 == sha256) { return }
+  if end > now { _ = tasks.sleep(end - now) }  // Or the same write would void the next build too.
+  fail MayBeHalfWritten { path }
 }
 
 // Returns each path in the project that an input comes to, at a link or at its end.

@@ -22,6 +22,21 @@ build 0
 holds x 1073741824
 rm data
 
+# A large input that's declared was read beforehand, so it can be listed by another name.
+cat > Wholefile <<'EOF'
+step gen
+  out big
+  run head -c 200000000 /dev/zero > "$OUT"
+step s
+  in  big
+  out x
+  deps
+  run wc -c < big > "$OUT"; echo "x: $PWD/big" > "$DEPS"
+EOF
+build 0
+holds x 200000000
+rm big
+
 # However the file is reached, written and known, no output is made from a part of it. Nor is a step
 # blamed for the write if it begins afterward.
 summary='{ wc -c < "$F"; tail -c 1 "$F" | od; }'
