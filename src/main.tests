@@ -57,6 +57,8 @@ test "a missing or mistaken Wholefile is refused" with scenarios {
     expect run_command("") == refusal("Wholefile:1: the step has no run line")
     write_file("Wholefile", "step a\nout b\nrun c\n")
     expect run_command("b") == refusal("no step is named b")
+    write_file("Wholefile", "step a\nin y\nout x\nrun join x\nstep b\nin x\nout y\nrun join y")
+    expect run_command("") == refusal("a step needs its own output: a -> b -> a")
   })
 }
 
@@ -441,6 +443,24 @@ test "no step runs on an output under another name" with scenarios {
     expect run_command("user").stderr
       == "user: failed, because input {name} is really the output x, and has to be named that way\n"
     expect read_file("y") is none
+  })
+}
+
+test "a declared hard link to an output counts as a source" with scenarios {
+  with_project(() => {
+    by_link = "step by-link\nin hard\nout y\nrun join y\n"
+    by_name = "step by-name\nin ./x\nout z\nrun join z\n"
+    write_file("Wholefile", one_step("join x") + by_link + by_name)
+    expect run_command("s").exit_code == 0
+    main_host().run_function(() => file_details.make_hard_link("x", "hard"))
+    expect run_command("by-link by-name") == CommandResult {
+      exit_code: 1,
+      stdout: "by-link: running, because it has no receipt\nby-link: installed y\n",
+      stderr: "by-name: failed, because input ./x is really the output x, "
+        + "and has to be named that way\n",
+    }
+
+    expect read_file("y") == "one" and read_file("z") is none
   })
 }
 

@@ -53,6 +53,24 @@ for how in 'cp -a' mv; do
   rm -r one two
 done
 
+# A receipt that was saved in another place, with every field that receipts have.
+(
+  mkdir -p saved/.whole/receipts
+  cd saved
+  echo hi | tee h > x
+  printf 'step s\nout x\ndeps\nrun cp h "$OUT"; echo "x: $PWD/h" > "$DEPS"\n' > Wholefile
+  sum=$(sha256sum < h | cut -c 1-64)
+  cat > .whole/receipts/s <<END
+{"commands":["cp h \"\$OUT\"; echo \"x: \$PWD/h\" > \"\$DEPS\""],"inputs":[],
+"outputs":[{"path":"x","sha256":"$sum","is_executable":false,"mode":420,"user":0,"group":0,
+"attributes":"e3b0c44298fc1c149afbf4c8996fb92427ae41e4649b934ca495991b7852b855"}],
+"found":[{"path":"/no-such-place/h","sha256":"$sum"}],"root":"/no-such-place"}
+END
+  build 0
+  printed 's: running, because the project was moved or copied; input /no-such-place/h is missing' \
+    's: installed x (same as before)'
+)
+
 if ! command -v cc > /dev/null; then
   echo "the last part needs cc" > "$SKIP_FILE"
   exit 0

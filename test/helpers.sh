@@ -18,6 +18,11 @@ says() {
   grep -qxF -- "$1" log || die "expected the line '$1', but got: $(cat log)"
 }
 
+# Takes every line that the last build printed.
+printed() {
+  holds log "$(printf '%s\n' "$@")"
+}
+
 holds() {
   [ "$(cat "$1")" = "$2" ] || die "expected '$2' in $1, but got: $(cat "$1")"
 }

@@ -73,3 +73,56 @@ start_stalled
 kill -TERM "$runner"
 wait "$runner" || true
 test -e slowly
+
+# A command is killed halfway, whether it's the line's shell or a program in a substitution. The old
+# output stays, the step that needs it is skipped, and later builds put each kind of damage right.
+three_steps() {
+  cat > Wholefile <<END
+step s
+  in  a
+  out x
+  run $1
+step t
+  in  x
+  out y
+  run cat x > "\$OUT"
+step look
+  out seen
+  run cat x; : > "\$OUT"
+END
+}
+
+# Takes the command, and the reason that's given for its failure.
+is_killed() {
+  rm -rf .whole
+  echo old > x
+  three_steps "$1"
+  build 1
+  printed 's: running, because it has no receipt' "s: failed, because $2" \
+    "t: skipped, because step s didn't finish" \
+    'look: running, because it has no receipt' old 'look: installed seen'
+}
+
+echo whole > a
+printf 'echo half\nkill -9 $$\n' > gen.sh
+is_killed 'exec 2> /dev/null; cat <(sh gen.sh) > "$OUT"' 'a part of its command was killed'
+is_killed 'head -c 2 a > "$OUT"; kill -9 $$' 'its command was killed by signal 9'
+
+three_steps 'cp a "$OUT"; echo "x: a" > "${DEPS:-/dev/null}"'
+mkdir -p .whole/stage/s
+printf wh > .whole/stage/s/x
+build 0 t
+printed 's: discarded what an interrupted build had staged' \
+  's: running, because it has no receipt' 's: installed x' \
+  't: running, because it has no receipt' 't: installed y'
+
+printf who > x
+build 0
+printed "s: running, because output x doesn't match its receipt" 's: installed x (same as before)' \
+  't: up to date' 'look: up to date'
+
+sed -i '/^step s/a deps' Wholefile
+printf '{"commands":[' > .whole/receipts/t
+build 0
+printed 's: running, because its deps line changed' 's: installed x (same as before)' \
+  't: running, because its receipt is damaged' 't: installed y' 'look: up to date'
