@@ -19,14 +19,14 @@ pub data NotWritten { output: Text }
 
 // Whether this is what was read from the output's place in the staging folder.
 spec fn was_staged(step: Step, made: Made) -> Bool {
-  any checksums.of_file(_, path) returned found {
+  any checksums.of_file(_, path) returned details {
     path == staging.path_of(step, made.path)
-      and found.sha256 == made.sha256
-      and made.is_executable == some(found.is_executable)
-      and made.mode == some(found.mode)
-      and made.user == some(found.user)
-      and made.group == some(found.group)
-      and made.attributes == found.attributes
+      and details.sha256 == made.sha256
+      and made.is_executable == some(details.is_executable)
+      and made.mode == some(details.mode)
+      and made.user == some(details.user)
+      and made.group == some(details.group)
+      and made.attributes == details.attributes
   }
 }
 
@@ -40,15 +40,15 @@ fn read_staged(project: io.Folder, step: Step) -> List<Made> {
   for output in step.outputs {
     path = staging.path_of(step, output)
     if project.stat(path)?.kind != :file { fail NotWritten { output } }
-    found = checksums.of_file(project, path)
+    details = checksums.of_file(project, path)
     staged.push(Made {
       path: output,
-      sha256: found.sha256,
-      is_executable: found.is_executable,
-      mode: found.mode,
-      user: found.user,
-      group: found.group,
-      attributes: found.attributes,
+      sha256: details.sha256,
+      is_executable: details.is_executable,
+      mode: details.mode,
+      user: details.user,
+      group: details.group,
+      attributes: details.attributes,
     })
   }
 
@@ -77,7 +77,7 @@ fn likely_folders(step: Step, root: Str) -> List<Text> {
 }
 
 // Runs the step, and installs those of its outputs that are new. If a command fails, or an input is
-// no longer as it was in `readings`, no output is touched. `recorded` has the inputs that its last
+// no longer as it was in `declared`, no output is touched. `recorded` has the inputs that its last
 // run found, which only count if this run finds them too. `standing` and `old_files` are the
 // receipt and the outputs that it has beforehand.
 pub fn run(
@@ -86,7 +86,7 @@ pub fn run(
   edit watch: FolderWatch,
   edit reader: Reader,
   step: Step,
-  readings: [Reading],
+  declared: [Reading],
   recorded: [Reading],
   standing: Saved,
   old_files: [Output],
@@ -99,9 +99,9 @@ pub fn run(
       and every command in step.commands { shell.run(line: command) returned _ }
   }
 
-  // Nor until every input has been found unchanged, after the last command.
+  // Nor until every input has been seen to be unchanged, after the last command.
   claim before staging.install(_, _, _) {
-    every reading in readings { inputs.confirm(reading) returned _ }
+    every reading in declared { inputs.confirm(reading) returned _ }
   }
 
   claim before shell.run(_, _, _, _) { inputs.confirm never called }
@@ -110,11 +110,11 @@ pub fn run(
   // from before the first. They're what its receipt records.
   claim before staging.next_tick(_, _) { shell.run never called }
   claim before shell.run(_, _, _, _) { found_inputs.confirm never called }
-  claim before found_inputs.confirm(_, _, listing, tick, confirmed, earlier) {
+  claim before found_inputs.confirm(_, _, listing, tick, given_declared, given_recorded) {
     listing == step
       and staging.next_tick returned tick
-      and confirmed == readings
-      and earlier == recorded
+      and given_declared == declared
+      and given_recorded == recorded
       and FolderWatch.moved never called
   }
 
@@ -149,9 +149,9 @@ pub fn run(
   // No command starts while a change could go unseen: every input's stamps have settled, and every
   // folder on the way to one is being watched.
   claim before shell.run(_, _, _, _) {
-    (any inputs.settle(settled) returned _ { settled == readings + recorded })
+    (any inputs.settle(settled) returned _ { settled == declared + recorded })
       and any FolderWatch.start(_, watched) returned _ {
-        every reading in readings + recorded {
+        every reading in declared + recorded {
           every folder in reading.folders { watched.has(folder) }
         }
       }
@@ -162,7 +162,7 @@ pub fn run(
   claim FolderWatch.start.calls.size <= 1
   claim before inputs.confirm(_) { FolderWatch.moved never called }
   claim before staging.install(_, _, _) {
-    last FolderWatch.moved returned moved and every reading in readings {
+    last FolderWatch.moved returned moved and every reading in declared {
       every folder in reading.folders { not moved.has(folder) }
     }
   }
@@ -174,7 +174,7 @@ pub fn run(
   // The receipt has the step's commands, its inputs as they were at the start, and every output.
   claim if succeeds {
     result.commands == step.commands
-      and result.inputs == readings.map(reading => reading.checksum)
+      and result.inputs == declared.map(reading => reading.checksum)
       and result.outputs.map(output => output.path) == step.outputs
   }
 
@@ -207,9 +207,9 @@ pub fn run(
 
   staging.prepare(project, step)
   root = io.real_path(".")
-  known = readings + recorded
-  watch.start(known.flat_map(reading => reading.folders) + likely_folders(step, root))
-  inputs.settle(known)
+  read_before = declared + recorded
+  watch.start(read_before.flat_map(reading => reading.folders) + likely_folders(step, root))
+  inputs.settle(read_before)
   start: Stamp? = if step.has_deps { staging.next_tick(project, step) } else { none }
   tasks.cancel_when_with(
     edit watch,
@@ -218,16 +218,16 @@ pub fn run(
   )
   staging.reopen(project, step)
   outputs = read_staged(project, step)
-  for reading in readings { inputs.confirm(reading) }
+  for reading in declared { inputs.confirm(reading) }
   found = if start is some(tick) {
-    found_inputs.confirm(project, edit reader, step, tick, readings, recorded)
+    found_inputs.confirm(project, edit reader, step, tick, declared, recorded)
   } else {
     Confirmed {}
   }
 
   // This comes last, since a folder could be put back just before its input was confirmed.
   moved = watch.moved(project, step)
-  expect_unmoved(readings, moved)
+  expect_unmoved(declared, moved)
   if start is some(tick) {
     expect_unmoved(found.readings, moved)
     folders = found.readings.flat_map(reading => reading.folders)
@@ -237,7 +237,7 @@ pub fn run(
   // The old receipt stays until the end. A mix of old and new outputs doesn't match it.
   earned = Receipt {
     commands: step.commands,
-    inputs: readings.map(reading => reading.checksum),
+    inputs: declared.map(reading => reading.checksum),
     outputs,
     found: if step.has_deps { found.readings.map(reading => reading.checksum) } else { none },
     root: found.root,

@@ -49,7 +49,7 @@ fn Build.check_origin(self, input: Checksum) {
 }
 
 fn list_outputs(earned: Receipt, saved: Saved) -> Text {
-  recorded = if saved is :found(earlier) { earlier.outputs[..] } else { [] }
+  recorded = if saved is :intact(previous) { previous.outputs[..] } else { [] }
   before = Set.of(recorded.map(output => output.checksum()))
   names = earned.outputs.map(output => {
     if before.has(output.checksum()) { "{output.path} (same as before)" } else { output.path }
@@ -82,7 +82,7 @@ fn Build.bring_up_to_date(edit self, step: Step) -> Receipt {
 
   // It covers every found input that the receipt records, each by the bytes that it has now.
   claim before receipt.causes(saved, _, _, _, _, found, _) {
-    (if saved is :found(earlier) and earlier.found is some(recorded) {
+    (if saved is :intact(previous) and previous.found is some(recorded) {
       found.map(input => input.recorded) == recorded
     } else {
       found.is_empty()
@@ -99,7 +99,7 @@ fn Build.bring_up_to_date(edit self, step: Step) -> Receipt {
   // What stands is that receipt, or the one that a run has just earned.
   claim if succeeds {
     attempt.run returned result
-      or (attempt.run never called and receipt_files.load(_, step) returned :found(result))
+      or (attempt.run never called and receipt_files.load(_, step) returned :intact(result))
   }
 
   claim before attempt.run(_, _, _, _, attempted, given, _, _, _) {
@@ -114,11 +114,11 @@ fn Build.bring_up_to_date(edit self, step: Step) -> Receipt {
 
   // A step is run if there's a cause, and only then.
   claim before attempt.run(_, _, _, _, _, _, _, _, _) {
-    last receipt.causes returned found and not found.is_empty()
+    last receipt.causes returned reasons and not reasons.is_empty()
   }
 
   claim if succeeds {
-    attempt.run returned _ or (last receipt.causes returned found and found.is_empty())
+    attempt.run returned _ or (last receipt.causes returned reasons and reasons.is_empty())
   }
 
   // It runs only on the bytes that its inputs' steps finished with.
@@ -130,8 +130,8 @@ fn Build.bring_up_to_date(edit self, step: Step) -> Receipt {
     }
   }
 
-  readings = step.inputs.map(path => @reader.read(path))
-  sums = readings.map(reading => reading.checksum)
+  declared = step.inputs.map(path => @reader.read(path))
+  sums = declared.map(reading => reading.checksum)
   for input in sums { @check_origin(input) }
 
   outputs = checksums.of_outputs(@project, step.outputs)
@@ -139,7 +139,7 @@ fn Build.bring_up_to_date(edit self, step: Step) -> Receipt {
   root = io.real_path(".")
   surveyed = found_inputs.survey(edit @reader, root, step, saved.found_inputs())
   causes = receipt.causes(saved, root, step.commands, step.has_deps, sums, surveyed.inputs, outputs)
-  if causes.is_empty() and saved is :found(matching) {
+  if causes.is_empty() and saved is :intact(matching) {
     report.progress("{step.name}: up to date")
     return matching
   }
@@ -151,7 +151,7 @@ fn Build.bring_up_to_date(edit self, step: Step) -> Receipt {
     edit @watch,
     edit @reader,
     step,
-    readings,
+    declared,
     surveyed.readings,
     saved,
     outputs,

@@ -11,7 +11,7 @@ import ./receipt { Output }
 const owner_may_execute = 0o100
 
 // All that counts of an output's file.
-pub data Found {
+pub data Details {
   sha256: Text,
   is_executable: Bool,
   mode: Int,
@@ -61,7 +61,7 @@ fn of_attributes(file: io.File) -> Text? {
 }
 
 // Reads a regular file inside the project, following no link.
-pub fn of_file(project: io.Folder, path: Str) -> Found {
+pub fn of_file(project: io.Folder, path: Str) -> Details {
   claim before io.Folder.open(_, opened) { opened == path }
   claim if succeeds {
     last of_open_file returned sha256 and sha256 == result.sha256
@@ -84,7 +84,7 @@ pub fn of_file(project: io.Folder, path: Str) -> Found {
   sha256 = of_open_file(file)
   metadata = file_details.metadata_of(file)
   prove ((metadata.mode & owner_may_execute) != 0) == (metadata.mode / 64 % 2 == 1) by bits
-  Found {
+  Details {
     sha256,
     is_executable: (metadata.mode & owner_may_execute) != 0,
     mode: metadata.mode,
@@ -95,11 +95,11 @@ pub fn of_file(project: io.Folder, path: Str) -> Found {
 }
 
 fn of_output(project: io.Folder, path: Str) -> Output {
-  found = of_file(project, path) catch io.Error { reason: :missing, .. } {
+  details = of_file(project, path) catch io.Error { reason: :missing, .. } {
     return Output { path, sha256: none, is_executable: false }
   }
 
-  Output { path, sha256: found.sha256, is_executable: found.is_executable }
+  Output { path, sha256: details.sha256, is_executable: details.is_executable }
 }
 
 pub fn of_outputs(project: io.Folder, paths: [Text]) -> List<Output> {
@@ -107,10 +107,10 @@ pub fn of_outputs(project: io.Folder, paths: [Text]) -> List<Output> {
   claim if succeeds {
     every output in result {
       if output.sha256 is some(sha256) {
-        any of_file(_, path) returned found {
+        any of_file(_, path) returned details {
           path == output.path
-            and found.sha256 == sha256
-            and found.is_executable == output.is_executable
+            and details.sha256 == sha256
+            and details.is_executable == output.is_executable
         }
       }
     }

@@ -46,11 +46,11 @@ pub fn survey(edit reader: Reader, root: Str, step: Step, recorded: [Checksum]) 
     }
   }
 
-  declared = Set.of(step.inputs)
+  declared_paths = Set.of(step.inputs)
   var surveyed = Survey {}
   for input in recorded {
     now: State = {
-      if reader.undeclared_maker(routes.of(input.path), root, declared) is some(maker) {
+      if reader.undeclared_maker(routes.of(input.path), root, declared_paths) is some(maker) {
         State.undeclared_output(maker)
       } else {
         reading = reader.read(input.path)
@@ -108,13 +108,19 @@ fn enters(route: Route, folder: Str, root: Str) -> Bool {
 }
 
 // Returns the found input that a listed path stands for, or none if it's to be ignored.
-fn admit(edit reader: Reader, root: Str, step: Step, declared: Set<Text>, listed: Str) -> Text? {
+fn admit(
+  edit reader: Reader,
+  root: Str,
+  step: Step,
+  declared_paths: Set<Text>,
+  listed: Str,
+) -> Text? {
   // Every path is checked for an undeclared output, even one that's then ignored.
   claim if succeeds {
     any routes.of(path) returned followed {
       path == listed
         and any Reader.undeclared_maker(_, checked, _, allowed) returned maker {
-          checked == followed and allowed == declared and maker is none
+          checked == followed and allowed == declared_paths and maker is none
         }
     }
   }
@@ -123,37 +129,37 @@ fn admit(edit reader: Reader, root: Str, step: Step, declared: Set<Text>, listed
   claim if succeeds { result == listed or enters returned true }
 
   route = routes.of(listed)
-  if reader.undeclared_maker(route, root, declared) is some(maker) {
+  if reader.undeclared_maker(route, root, declared_paths) is some(maker) {
     fail Refusal.undeclared(listed, maker)
   }
 
   lasting_path(listed, route, root, step)
 }
 
-// Returns a found input as it's been since `start`, or fails. A recorded one was read `before`
-// that, as all of `earlier` were.
+// Returns a found input as it's been since `start`, or fails. If it's `recorded`, it's one of
+// the inputs that were `read_before` then.
 fn read_unchanged(
   edit reader: Reader,
   path: Str,
-  before: read Reading?,
+  recorded: read Reading?,
   start: Stamp,
-  earlier: [Reading],
+  read_before: [Reading],
 ) -> Reading {
   claim if succeeds {
-    inputs.confirm(result) returned _ and match before {
+    inputs.confirm(result) returned _ and match recorded {
       some(reading) => result == reading
       none =>
-        result.checksum.path == path and inputs.expect_older(result, start, earlier) returned _
+        result.checksum.path == path and inputs.expect_older(result, start, read_before) returned _
     }
   }
 
-  if before is some(reading) {
+  if recorded is some(reading) {
     inputs.confirm(reading)
     return reading
   }
 
   reading = reader.read(path)
-  inputs.expect_older(reading, start, earlier)
+  inputs.expect_older(reading, start, read_before)
   inputs.confirm(reading)  // Its stamps were taken before its bytes were read.
   reading
 }
@@ -169,13 +175,13 @@ fn by_path(readings: [Reading]) -> Map<Text, Reading> {
 spec fn is_vouched_for(
   reading: Reading,
   start: Stamp,
-  confirmed: [Reading],
+  declared: [Reading],
   recorded: [Reading],
 ) -> Bool {
-  confirmed.has(reading)
+  declared.has(reading)
     or (inputs.confirm(reading) returned _
       and (recorded.has(reading)
-        or inputs.expect_older(reading, start, confirmed + recorded) returned _))
+        or inputs.expect_older(reading, start, declared + recorded) returned _))
 }
 
 // Whether the path that's recorded for a listed one may mean another file once the project has
@@ -192,14 +198,14 @@ pub data Confirmed {
 }
 
 // Returns the found inputs of a step whose commands began at `start` and have just ended, and fails
-// if one has changed since. Those in `confirmed` and `recorded` were read before the commands, and
+// if one has changed since. Those in `declared` and `recorded` were read before the commands, and
 // the former have been read again already.
 pub fn confirm(
   project: io.Folder,
   edit reader: Reader,
   step: Step,
   start: Stamp,
-  confirmed: [Reading],
+  declared: [Reading],
   recorded: [Reading],
 ) -> Confirmed {
   // No listed path is left out, unless it's to be ignored.
@@ -219,7 +225,7 @@ pub fn confirm(
   }
 
   claim if succeeds {
-    every reading in result.readings { is_vouched_for(reading, start, confirmed, recorded) }
+    every reading in result.readings { is_vouched_for(reading, start, declared, recorded) }
   }
 
   // No absolute path through the project's folder is recorded without the project's place.
@@ -235,14 +241,14 @@ pub fn confirm(
 
   reader.forget_outputs()
   root = io.real_path(".")
-  declared = Set.of(step.inputs)
-  (unchanged, known) = (by_path(confirmed), by_path(recorded))
-  earlier = confirmed + recorded
+  declared_paths = Set.of(step.inputs)
+  (declared_at, recorded_at) = (by_path(declared), by_path(recorded))
+  read_before = declared + recorded
   var found = Map<Text, Reading>(), needs_root = false
   paths = read_list(project, step)
   for at, listed in paths {
     invariant every path, reading in found { reading.checksum.path == path }
-    invariant every _, reading in found { is_vouched_for(reading, start, confirmed, recorded) }
+    invariant every _, reading in found { is_vouched_for(reading, start, declared, recorded) }
     invariant needs_root
       or every path, reading in found { not (path.starts_with("/") and reading.folders.has(root)) }
 
@@ -253,9 +259,9 @@ pub fn confirm(
     }
 
     {
-      if admit(edit reader, root, step, declared, listed) is some(path) {
-        reading = unchanged.get(path)
-          else read_unchanged(edit reader, path, known.get(path), start, earlier)
+      if admit(edit reader, root, step, declared_paths, listed) is some(path) {
+        reading = declared_at.get(path)
+          else read_unchanged(edit reader, path, recorded_at.get(path), start, read_before)
         if depends_on_root(listed, reading, root) { needs_root = true }
         found[path] = reading
       }

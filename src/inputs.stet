@@ -42,8 +42,8 @@ pub fn expose_mapped_writes(file: io.File, taken: [Stamp]) {
 }
 
 // An input may be anywhere, as a compiler or a system header is, and may be behind a link. If its
-// stamps are those of a reusable `earlier` reading, its bytes aren't read again.
-pub fn read(path: Str, earlier: read Reading?) -> Reading {
+// stamps are those of a reusable `cached` reading, its bytes aren't read again.
+pub fn read(path: Str, cached: read Reading?) -> Reading {
   claim if succeeds { result.checksum.path == path }
 
   // It has all of the path's route, and then the stamp of the file that was opened.
@@ -59,7 +59,7 @@ pub fn read(path: Str, earlier: read Reading?) -> Reading {
   // The checksum is newly computed, unless every stamp is as it was in a reusable reading.
   claim if succeeds {
     checksums.of_open_file returned result.checksum.sha256
-      or (earlier is some(reading)
+      or (cached is some(reading)
         and reading.is_reusable
         and reading.stamps == result.stamps
         and reading.checksum.sha256 == result.checksum.sha256)
@@ -88,7 +88,7 @@ pub fn read(path: Str, earlier: read Reading?) -> Reading {
     own = stamps.of(file_details.metadata_of(file))
     taken = route.links + [own]
     var is_reusable = stamps.have_settled(taken)
-    sha256 = if earlier is some(reading) and reading.is_reusable and reading.stamps == taken {
+    sha256 = if cached is some(reading) and reading.is_reusable and reading.stamps == taken {
       reading.checksum.sha256
     } else {
       if is_open_for_writing(system.any_path(path)) == true {
@@ -124,9 +124,9 @@ pub fn settle(readings: [Reading]) {
 // Reads all of an input again, and fails unless it's just as it was.
 pub fn confirm(before: Reading) {
   claim if succeeds {
-    any read(name, earlier) returned again {
+    any read(name, cached) returned again {
       name == before.checksum.path
-        and earlier is none
+        and cached is none
         and again.checksum == before.checksum
         and again.stamps == before.stamps
         and again.folders == before.folders
@@ -134,15 +134,15 @@ pub fn confirm(before: Reading) {
   }
 
   path = before.checksum.path
-  now = read(path, earlier: none) catch io.Error { reason: :missing, .. } { fail Changed { path } }
+  now = read(path, cached: none) catch io.Error { reason: :missing, .. } { fail Changed { path } }
   if (now.checksum, now.stamps, now.folders) != (before.checksum, before.stamps, before.folders) {
     fail Changed { path }
   }
 }
 
 // Fails if an input that wasn't read beforehand may have changed since `start`, or a link to it
-// has. `earlier` has the inputs that were read then, one of which may be this file by another name.
-pub fn expect_older(reading: Reading, start: Stamp, earlier: [Reading]) {
+// has. One of the inputs that were `read_before` then may be this file by another name.
+pub fn expect_older(reading: Reading, start: Stamp, read_before: [Reading]) {
   claim if succeeds {
     last Clock.now returned now
       and every stamp in reading.stamps { not stamps.is_since(stamp, start, now) }
@@ -151,7 +151,7 @@ pub fn expect_older(reading: Reading, start: Stamp, earlier: [Reading]) {
   // Nor may the write that last changed it have lasted that long, unless it had these bytes before.
   claim if succeeds {
     reading.stamps.last() is some(own)
-      and (stamps.write_outlasting(own, start) is none or any other in earlier {
+      and (stamps.write_outlasting(own, start) is none or any other in read_before {
         other.stamps.last() == own and other.checksum.sha256 == reading.checksum.sha256
       })
   }
@@ -168,7 +168,10 @@ pub fn expect_older(reading: Reading, start: Stamp, earlier: [Reading]) {
 
   end = stamps.write_outlasting(own, start) else return
   sha256 = reading.checksum.sha256
-  if earlier.any(other => other.stamps.last() == own and other.checksum.sha256 == sha256) { return }
+  if read_before.any(other => other.stamps.last() == own and other.checksum.sha256 == sha256) {
+    return
+  }
+
   if end > now { _ = tasks.sleep(end - now) }  // Or the same write would void the next build too.
   fail MayBeHalfWritten { path }
 }

@@ -34,9 +34,9 @@ pub fn JobWatch.new(take pipe: net.Conn) -> JobWatch { JobWatch { pipe } }
 // each command, which may look like a pid.
 fn JobWatch.find(self, pid: Pid) -> ProcessId? {
   match unix.Machine.process(pid) {
-    :ok(found) if @parents.any(parent => parent == found.parent) => ProcessId {
+    :ok(process) if @parents.any(parent => parent == process.parent) => ProcessId {
       pid,
-      start_time: found.start_time else panic("Linux gives every start time"),
+      start_time: process.start_time else panic("Linux gives every start time"),
     }
     :ok(_) | :failed(:missing) => none
     :failed(reason) => fail reason

@@ -298,8 +298,8 @@ test "an input that changes during a step voids the result, even if it's put bac
 }
 
 fn change_time(path: Path) -> Moment {
-  found = main_host().run_function(() => file_details.metadata(path, follow: false))
-  (found else panic("the test made it")).changed.moment()
+  metadata = main_host().run_function(() => file_details.metadata(path, follow: false))
+  (metadata else panic("the test made it")).changed.moment()
 }
 
 // An edit in the same tick of the clock would leave the change time as it was.
@@ -410,7 +410,7 @@ test "whenever a folder is swapped, no receipt credits an input with another's b
     )
     if operation == 150 { expect swapped is none }  // So no operation was left out.
     if read_file(".whole/receipts/s") is some(saved) {
-      expect receipt.decode(saved) is :found(copied)
+      expect receipt.decode(saved) is :intact(copied)
         and copied.inputs[0].sha256 == copied.outputs[0].sha256
     }
   })
@@ -1123,7 +1123,7 @@ test "whenever a folder is swapped, no receipt credits a found input with anothe
     )
     if operation == 240 { expect swapped is none }  // So no operation was left out.
     if read_file(".whole/receipts/s") is some(saved) {
-      expect receipt.decode(saved) is :found(copied)
+      expect receipt.decode(saved) is :intact(copied)
         and copied.found is some([input])
         and input.sha256 == copied.outputs[0].sha256
     }
@@ -1188,10 +1188,10 @@ test "after any crash or fault, a step with a found input is put right" with sce
 
 // A file's inode and its modification time.
 fn identity(path: Str) -> (Int, system.FileTime)? {
-  found = try main_host()
+  metadata = try main_host()
     .run_function(() => { file_details.metadata(system.any_path(path), follow: false) })
 
-  (found.inode, found.modified)
+  (metadata.inode, metadata.modified)
 }
 
 // Runs a build that has to finish every step, and returns those of these files that it left alone.
@@ -1371,7 +1371,7 @@ data Properties { mode: Int, user: Int, group: Int, attributes: List<Text> }
 fn properties_of(path: Path) -> Properties {
   main_host().run_function(() => {
     file = io.open(path)
-    found = file_details.metadata_of(file)
+    metadata = file_details.metadata_of(file)
     attributes: List<Text> = file_details.attributes(file).map(bytes => {
       name = bytes.utf8_lossy()
       :ok(value) = FileInfo.get_attribute(file.handle, name) else panic("it was listed")
@@ -1379,9 +1379,9 @@ fn properties_of(path: Path) -> Properties {
     })
 
     Properties {
-      mode: found.mode,
-      user: found.user,
-      group: found.group,
+      mode: metadata.mode,
+      user: metadata.user,
+      group: metadata.group,
       attributes: attributes.sorted(),
     }
   })

@@ -1,6 +1,6 @@
 // Decides which of a step's old outputs stay, because its run has made just the same file.
 import io
-import ./checksums { Found }
+import ./checksums { Details }
 import ./receipt { Made, Output, Saved }
 
 // Whether a command has removed the file, put something else in its place or made it unreadable.
@@ -15,7 +15,7 @@ fn is_familiar<T: Equal>(made: T?, last_made: T?, in_file: T?) -> Bool {
 }
 
 // Whether `made` has nothing that the file lacks.
-fn brings_nothing_new(made: Made, last_made: read Made?, file: Found) -> Bool {
+fn brings_nothing_new(made: Made, last_made: read Made?, file: Details) -> Bool {
   made.sha256 == file.sha256
     and made.is_executable == some(file.is_executable)
     and is_familiar(made.mode, last_made?.mode, some(file.mode))
@@ -35,26 +35,26 @@ fn is_in_place(project: io.Folder, made: Made, last_made: read Made?) -> Bool {
 }
 
 // Whether the old file was just read, and has all that the step has made.
-spec fn loses_nothing(made: Made, earlier: [Made]) -> Bool {
+spec fn loses_nothing(made: Made, previous: [Made]) -> Bool {
   any checksums.of_file(_, path) returned file {
     path == made.path
       and file.sha256 == made.sha256
       and made.is_executable == some(file.is_executable)
       and (made.mode == some(file.mode)
-        or any last_time in earlier { last_time.path == path and last_time.mode == made.mode })
+        or any last_time in previous { last_time.path == path and last_time.mode == made.mode })
       and (made.user == some(file.user)
-        or any last_time in earlier { last_time.path == path and last_time.user == made.user })
+        or any last_time in previous { last_time.path == path and last_time.user == made.user })
       and (made.group == some(file.group)
-        or any last_time in earlier { last_time.path == path and last_time.group == made.group })
+        or any last_time in previous { last_time.path == path and last_time.group == made.group })
       and made.attributes is not none
-      and (made.attributes == file.attributes or any last_time in earlier {
+      and (made.attributes == file.attributes or any last_time in previous {
         last_time.path == path and last_time.attributes == made.attributes
       })
   }
 }
 
-// Whether the old file couldn't be read or compared, or was found to differ.
-spec fn was_found_wanting(made: Made) -> Bool {
+// Whether the old file couldn't be read or compared, or differed.
+spec fn was_seen_to_differ(made: Made) -> Bool {
   checksums.of_file(_, made.path) failed _ or any checksums.of_file(_, path) returned file {
     path == made.path
       and (file.sha256 != made.sha256
@@ -75,21 +75,21 @@ pub fn to_keep(project: io.Folder, saved: Saved, before: [Output], staged: [Made
   // Nothing is kept without a receipt, or in place of an output that comes out different.
   claim if succeeds {
     every path in result {
-      saved is :found(earlier)
-        and any made in staged { made.path == path and loses_nothing(made, earlier.outputs) }
+      saved is :intact(previous)
+        and any made in staged { made.path == path and loses_nothing(made, previous.outputs) }
     }
   }
 
   // With a receipt, a file is replaced only if it differed before the commands, or does now.
-  claim if succeeds and saved is :found(_) {
+  claim if succeeds and saved is :intact(_) {
     every at, made in staged {
-      result.has(made.path) or before[at].sha256 != made.sha256 or was_found_wanting(made)
+      result.has(made.path) or before[at].sha256 != made.sha256 or was_seen_to_differ(made)
     }
   }
 
   var kept = Set<Text>()
-  :found(earlier) = saved else return kept
-  last_made = Map.of(earlier.outputs, output => (output.path, output))
+  :intact(previous) = saved else return kept
+  last_made = Map.of(previous.outputs, output => (output.path, output))
   for at, made in staged {
     if before[at].sha256 == made.sha256 and is_in_place(project, made, last_made.get(made.path)) {
       kept.add(made.path)

@@ -33,8 +33,8 @@ pub fn Reader.forget_outputs(edit self) { @linked_outputs = none }
 fn Reader.find_linked_outputs(self) -> Map<FileId, List<Text>> {
   var linked = Map<FileId, List<Text>>()
   for output, _ in @makers {
-    found = file_details.metadata_in(@project, output) catch _ { none }
-    if found is some(metadata) and routes.hard_linked(metadata) is some(file) {
+    seen = file_details.metadata_in(@project, output) catch _ { none }
+    if seen is some(metadata) and routes.hard_linked(metadata) is some(file) {
       linked.get_or_insert(file, []).push(output)
     }
   }

@@ -27,11 +27,11 @@ pub data Receipt {
 
 pub Receipt is Json { is_saved = true }
 
-// What was found where a step's receipt belongs.
-pub type Saved = absent | damaged | found(Receipt)
+// What was in the place where a step's receipt belongs.
+pub type Saved = absent | damaged | intact(Receipt)
 
 pub fn Saved.found_inputs(self) -> [Checksum] {
-  if self is :found(receipt) and receipt.found is some(recorded) { recorded } else { [] }
+  if self is :intact(receipt) and receipt.found is some(recorded) { recorded } else { [] }
 }
 
 // What's at a found input's path now.
@@ -150,22 +150,22 @@ fn input_causes(recorded: [Checksum], inputs: [Checksum]) -> List<Cause> {
   claim result.is_empty() == (recorded == inputs)
 
   if recorded.size != inputs.size { return [:input_list_changed] }
-  var found = List<Cause>()
+  var reasons = List<Cause>()
   for at, input in inputs {
-    invariant found.is_empty() == every done in 0..at { recorded[done] == inputs[done] }
+    invariant reasons.is_empty() == every done in 0..at { recorded[done] == inputs[done] }
 
     if input.path != recorded[at].path { return [:input_list_changed] }
-    if input.sha256 != recorded[at].sha256 { found.push(:input_changed(input.path)) }
+    if input.sha256 != recorded[at].sha256 { reasons.push(:input_changed(input.path)) }
   }
 
-  found
+  reasons
 }
 
 // Leaves out those that have been `said` of the declared inputs.
 fn found_causes(inputs: [FoundInput], said: Set<Cause>) -> List<Cause> {
   claim if said.is_empty() { result.is_empty() == all_unchanged(inputs) }
 
-  var found = List<Cause>()
+  var reasons = List<Cause>()
   for input in inputs {
     path = input.recorded.path
     cause: Cause = match input.now {
@@ -176,28 +176,28 @@ fn found_causes(inputs: [FoundInput], said: Set<Cause>) -> List<Cause> {
       :undeclared_output(maker) => :input_now_made(path, maker)
     }
 
-    if not said.has(cause) { found.push(cause) }
+    if not said.has(cause) { reasons.push(cause) }
   }
 
-  found
+  reasons
 }
 
 fn output_causes(recorded: [Made], outputs: [Output]) -> List<Cause> {
   claim result.is_empty() == all_match(recorded, outputs)
 
   if recorded.size != outputs.size { return [:output_list_changed] }
-  var found = List<Cause>()
+  var reasons = List<Cause>()
   for at, output in outputs {
     if output.path != recorded[at].path { return [:output_list_changed] }
     if output.sha256 is none {
-      found.push(:output_missing(output.path))
+      reasons.push(:output_missing(output.path))
     } else if output.sha256 != recorded[at].sha256
         or (recorded[at].is_executable is some(was) and output.is_executable != was) {
-      found.push(:output_changed(output.path))
+      reasons.push(:output_changed(output.path))
     }
   }
 
-  found
+  reasons
 }
 
 // Returns the reasons to run a step, of which there are none if it's up to date. The order of its
@@ -214,7 +214,7 @@ pub fn causes(
   // A step is up to date exactly when its commands, its deps line, its declared and found inputs
   // and all its outputs match its receipt, and so does the project's place if that's recorded.
   claim result.is_empty()
-    == (saved is :found(receipt)
+    == (saved is :intact(receipt)
       and not is_from_elsewhere(receipt, root)
       and receipt.commands == commands
       and has_deps == (receipt.found is not none)
@@ -227,20 +227,20 @@ pub fn causes(
   claim if result.is_empty() {
     every output in outputs {
       output.sha256 is some(sha256)
-        and saved is :found(receipt)
+        and saved is :intact(receipt)
         and any made in receipt.outputs { made.path == output.path and made.sha256 == sha256 }
     }
   }
 
   // Nor does one that has lost or gained its executable bit since its receipt recorded it.
-  claim if result.is_empty() and saved is :found(receipt) {
+  claim if result.is_empty() and saved is :intact(receipt) {
     every at, made in receipt.outputs {
       if made.is_executable is some(was) { outputs[at].is_executable == was }
     }
   }
 
   // A move is the first cause, since it may explain the others.
-  claim if saved is :found(receipt) and is_from_elsewhere(receipt, root) {
+  claim if saved is :intact(receipt) and is_from_elsewhere(receipt, root) {
     result.first() == :project_moved
   }
 
@@ -248,7 +248,7 @@ pub fn causes(
   claim match saved {
     :absent => result == [:no_receipt]
     :damaged => result == [:damaged_receipt]
-    :found(receipt) => every cause in result {
+    :intact(receipt) => every cause in result {
       is_true(cause, receipt, root, commands, has_deps, inputs, found, outputs)
     }
   }
@@ -256,7 +256,7 @@ pub fn causes(
   match saved {
     :absent => [:no_receipt]
     :damaged => [:damaged_receipt]
-    :found(receipt) => {
+    :intact(receipt) => {
       var of_step = List<Cause>()
       if receipt.root is some(recorded) and recorded != root { of_step.push(:project_moved) }
       if receipt.commands != commands { of_step.push(:commands_changed) }
@@ -271,7 +271,7 @@ pub fn causes(
 pub fn encode(receipt: Receipt) -> Text { json.encode(receipt) }
 
 pub fn decode(contents: [u8]) -> Saved {
-  :found(json.decode_saved<Receipt>(contents) catch _ { return :damaged })
+  :intact(json.decode_saved<Receipt>(contents) catch _ { return :damaged })
 }
 
-claim every receipt: Receipt { decode(encode(receipt)) == :found(receipt) }
+claim every receipt: Receipt { decode(encode(receipt)) == :intact(receipt) }

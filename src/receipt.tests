@@ -17,7 +17,7 @@ fn outputs(x: Text?, y: Text?) -> List<Output> {
 }
 
 fn explain(commands: [Text], inputs: [Checksum], now: [Output]) -> Text {
-  causes(:found(receipt), "/here", commands, false, inputs, [], now)
+  causes(:intact(receipt), "/here", commands, false, inputs, [], now)
     .map(cause => cause.message())
     .join("; ")
 }
@@ -53,6 +53,6 @@ test "adding, renaming or reordering a file is a change" {
 test "a receipt reads back, and no shorter part of it does" (written: Receipt) {
   set_time_limit(120s)
   contents = encode(written)
-  expect decode(contents) == :found(written)
+  expect decode(contents) == :intact(written)
   for size in 0..contents.size { expect decode(contents.bytes[..size]) == :damaged }
 }

@@ -24,7 +24,7 @@ pub fn load(project: io.Folder, step: Step) -> Saved {
 pub fn save(project: io.Folder, step: Step, earned: Receipt) {
   claim if succeeds { io.Folder.save returned _ }
   claim before io.Folder.save(_, path, contents, _, durable) {
-    path == path_of(step) and receipt.decode(contents) == :found(earned) and durable
+    path == path_of(step) and receipt.decode(contents) == :intact(earned) and durable
   }
 
   project.make_folders(folder)

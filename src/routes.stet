@@ -10,9 +10,9 @@ const max_links = 40  // Linux follows no more than this, so opening the path wi
 pub data FileId { device: Int, inode: Int }
 
 // Returns which file this is, if it has more than one name.
-pub fn hard_linked(found: unix.Metadata) -> FileId? {
-  if found.kind != :file or found.links < 2 { return none }
-  FileId { device: found.device, inode: found.inode }
+pub fn hard_linked(metadata: unix.Metadata) -> FileId? {
+  if metadata.kind != :file or metadata.links < 2 { return none }
+  FileId { device: metadata.device, inode: metadata.inode }
 }
 
 pub data Route {
@@ -56,25 +56,25 @@ pub fn of(path: Str) -> Route {
       ".." => here = here.cut_last('/').0
       else => {
         place = "{here}/{name}"
-        found = file_details.metadata(system.any_path(place), follow: false) else {
+        metadata = file_details.metadata(system.any_path(place), follow: false) else {
           here = place
           break
         }
 
-        if found.kind != :folder { route.spellings.push(followed_by(place, ahead)) }
-        match found.kind {
+        if metadata.kind != :folder { route.spellings.push(followed_by(place, ahead)) }
+        match metadata.kind {
           :folder => {
             route.folders.push(place)
             here = place
           }
           :link => {
-            route.links.push(stamps.of(found))
+            route.links.push(stamps.of(metadata))
             target = system.decode_file_name(file_details.link_target(system.any_path(place)))
             ahead.append(names_last_first(target))
             if target.starts_with("/") { here = "" }
           }
           else => {
-            route.hard_linked = hard_linked(found)
+            route.hard_linked = hard_linked(metadata)
             here = place
             break
           }

@@ -34,9 +34,12 @@ pub fn reopen(project: io.Folder, step: Step) {
     var folder = folder_of(step)
     for name in output.split('/') {
       if not seen.has(folder) {
-        found = file_details.metadata_in(project, folder) else break
-        if found.kind != :folder { break }
-        if (found.mode & 0o700) != 0o700 { file_details.set_metadata(project, folder, mode: 0o700) }
+        metadata = file_details.metadata_in(project, folder) else break
+        if metadata.kind != :folder { break }
+        if (metadata.mode & 0o700) != 0o700 {
+          file_details.set_metadata(project, folder, mode: 0o700)
+        }
+
         seen.add(folder)
       }
 

@@ -7,8 +7,13 @@ import unix
 // which `touch` and `cp -p` can't put back. Linux sets it as a write begins, and not as one ends.
 pub data Stamp { device: Int, inode: Int, changed: FileTime, size: Int }
 
-pub fn of(found: unix.Metadata) -> Stamp {
-  Stamp { device: found.device, inode: found.inode, changed: found.changed, size: found.size }
+pub fn of(metadata: unix.Metadata) -> Stamp {
+  Stamp {
+    device: metadata.device,
+    inode: metadata.inode,
+    changed: metadata.changed,
+    size: metadata.size,
+  }
 }
 
 // Two files never share a stamp, and nor does one file at two change times or sizes.

@@ -62,12 +62,12 @@ test "a write is taken to last 100 ms for each whole 10 MB, as far as Linux's la
 test "a stamp tells apart two files that differ in device, inode, change time or size"
     with Fs, Disk, FileInfo, FileControl = FakeDisk.new() {
   Fs.files["a"] = []
-  found = file_details.metadata("a", follow: false) else panic("it was made")
+  metadata = file_details.metadata("a", follow: false) else panic("it was made")
   other = each(
-    unix.Metadata { ..found, device: found.device + 1 },
-    unix.Metadata { ..found, inode: found.inode + 1 },
-    unix.Metadata { ..found, changed: FileTime.from_seconds(found.changed.seconds, 1) },
-    unix.Metadata { ..found, size: found.size + 1 },
+    unix.Metadata { ..metadata, device: metadata.device + 1 },
+    unix.Metadata { ..metadata, inode: metadata.inode + 1 },
+    unix.Metadata { ..metadata, changed: FileTime.from_seconds(metadata.changed.seconds, 1) },
+    unix.Metadata { ..metadata, size: metadata.size + 1 },
   )
-  expect of(other) != of(found)
+  expect of(other) != of(metadata)
 }
