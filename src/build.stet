@@ -1,7 +1,7 @@
 // Takes a plan's steps in turn, and says what becomes of each.
 import io
 import tasks
-import ./attempt
+import ./attempt { Baseline }
 import ./checksums
 import ./folder_watch { FolderWatch }
 import ./found_inputs
@@ -13,14 +13,13 @@ import ./receipt_files
 import ./report
 import ./shell
 import ./staging
+import ./trial { ReadBefore }
 import ./wholefile { Step }
+import ./workspace { Workspace }
 
 type Build {
-  project: read io.Folder,
-  lock: read io.Lock,
+  workspace: Workspace,
   plan: read Plan,
-  watch: FolderWatch,
-  reader: Reader,
   finished: Map<Text, Text> = Map(),  // The checksum of each output whose step has finished.
 }
 
@@ -102,18 +101,19 @@ fn Build.bring_up_to_date(edit self, step: Step) -> Receipt {
       or (attempt.run never called and receipt_files.load(_, step) returned :intact(result))
   }
 
-  claim before attempt.run(_, _, _, _, attempted, given, _, _, _) {
-    attempted == step and given.map(reading => reading.checksum.path) == step.inputs
+  claim before attempt.run(_, attempted, baseline) {
+    attempted == step
+      and baseline.inputs.declared.map(reading => reading.checksum.path) == step.inputs
   }
 
   // Its old files are judged by its own receipt, and by the checksums that were just read.
-  claim before attempt.run(_, _, _, _, _, _, _, standing, old_files) {
-    receipt_files.load(_, step) returned standing
-      and checksums.of_outputs(_, step.outputs) returned old_files
+  claim before attempt.run(_, _, baseline) {
+    receipt_files.load(_, step) returned baseline.saved
+      and checksums.of_outputs(_, step.outputs) returned baseline.outputs
   }
 
   // A step is run if there's a cause, and only then.
-  claim before attempt.run(_, _, _, _, _, _, _, _, _) {
+  claim before attempt.run(_, _, _) {
     last receipt.causes returned reasons and not reasons.is_empty()
   }
 
@@ -122,22 +122,22 @@ fn Build.bring_up_to_date(edit self, step: Step) -> Receipt {
   }
 
   // It runs only on the bytes that its inputs' steps finished with.
-  claim before attempt.run(_, _, _, _, _, given, _, _, _) {
-    every reading in given {
+  claim before attempt.run(_, _, baseline) {
+    every reading in baseline.inputs.declared {
       if (old @plan.makers).has(reading.checksum.path) {
         (old @finished).get(reading.checksum.path) == reading.checksum.sha256
       }
     }
   }
 
-  declared = step.inputs.map(path => @reader.read(path))
+  declared = step.inputs.map(path => @workspace.reader.read(path))
   sums = declared.map(reading => reading.checksum)
   for input in sums { @check_origin(input) }
 
-  outputs = checksums.of_outputs(@project, step.outputs)
-  saved = receipt_files.load(@project, step)
+  outputs = checksums.of_outputs(@workspace.project, step.outputs)
+  saved = receipt_files.load(@workspace.project, step)
   root = io.real_path(".")
-  surveyed = found_inputs.survey(edit @reader, root, step, saved.found_inputs())
+  surveyed = found_inputs.survey(edit @workspace.reader, root, step, saved.found_inputs())
   causes = receipt.causes(saved, root, step.commands, step.has_deps, sums, surveyed.inputs, outputs)
   if causes.is_empty() and saved is :intact(matching) {
     report.progress("{step.name}: up to date")
@@ -145,18 +145,9 @@ fn Build.bring_up_to_date(edit self, step: Step) -> Receipt {
   }
 
   report.progress("{step.name}: running, because {causes.map(cause => cause.message()).join("; ")}")
-  earned = attempt.run(
-    @project,
-    @lock,
-    edit @watch,
-    edit @reader,
-    step,
-    declared,
-    surveyed.readings,
-    saved,
-    outputs,
-  )
-  @reader.forget_outputs()
+  read_before = ReadBefore { declared, recorded: surveyed.readings }
+  earned = attempt.run(edit @workspace, step, Baseline { inputs: read_before, saved, outputs })
+  @workspace.reader.forget_outputs()
   report.progress("{step.name}: installed {list_outputs(earned, saved)}")
   earned
 }
@@ -187,14 +178,14 @@ fn Build.try_step(edit self, step: Step) -> Bool {
         "input {input.path} is open for writing, and may have changed while it ran"
       inputs.MayBeHalfWritten(input) =>
         "input {input.path} is large and had only just changed, so it may have changed while it ran"
-      attempt.NotWritten(missing) => "it didn't write the file $STAGE/{missing.output}"
+      trial.NotWritten(missing) => "it didn't write the file $STAGE/{missing.output}"
       found_inputs.Refusal(refusal) => refusal.message()
       Untrusted(:changed_since(path, maker)) => "input {path} changed after step {maker} finished"
       Untrusted(:alias(path, output)) =>
         "input {path} is really the output {output}, and has to be named that way"
     }
 
-    @reader.forget_outputs()
+    @workspace.reader.forget_outputs()
     report.problem("{step.name}: failed, because {reason}")
     return false
   }
@@ -223,14 +214,8 @@ pub fn run(project: io.Folder, lock: io.Lock, plan: Plan) -> Bool {
     report.progress("{name}: discarded what an interrupted build had staged")
   }
 
-  var build = Build {
-    project,
-    lock,
-    plan,
-    watch: FolderWatch(),
-    reader: Reader(project, plan.makers),
-  }
-
+  reader = Reader(project, plan.makers)
+  var build = Build { workspace: Workspace { project, lock, watch: FolderWatch(), reader }, plan }
   var all_finished = true
   for step in plan.steps {
     if is_interrupted() { return false }

@@ -1,0 +1,11 @@
+// What all the steps of one build share.
+import io
+import ./folder_watch { FolderWatch }
+import ./reader { Reader }
+
+pub data Workspace {
+  project: read io.Folder,
+  lock: read io.Lock,
+  watch: FolderWatch,
+  reader: Reader,
+}
