@@ -6,19 +6,7 @@ import sha256
 import system { FsError }
 import tasks
 import unix { FileInfo }
-import ./receipt { Output }
-
-const owner_may_execute = 0o100
-
-// All that counts of an output's file.
-pub data Details {
-  sha256: Text,
-  is_executable: Bool,
-  mode: Int,
-  user: Int,
-  group: Int,
-  attributes: Text?,  // A checksum of its extended attributes, or none if one can't be read.
-}
+import ./receipt { Details, Output }
 
 pub fn of_open_file(file: io.File) -> Text {
   var hash = sha256.Sha256.new()
@@ -71,22 +59,18 @@ pub fn of_file(project: io.Folder, path: Str) -> Details {
     last of_attributes returned attributes and attributes == result.attributes
   }
 
-  // Of the mode's three octal digits, the owner's is odd if the owner may execute the file.
   claim if succeeds {
     last file_details.metadata_of returned metadata
       and result.mode == metadata.mode
       and result.user == metadata.user
       and result.group == metadata.group
-      and result.is_executable == (metadata.mode / 64 % 2 == 1)
   }
 
   file = project.open(path)
   sha256 = of_open_file(file)
   metadata = file_details.metadata_of(file)
-  prove ((metadata.mode & owner_may_execute) != 0) == (metadata.mode / 64 % 2 == 1) by bits
   Details {
     sha256,
-    is_executable: (metadata.mode & owner_may_execute) != 0,
     mode: metadata.mode,
     user: metadata.user,
     group: metadata.group,
@@ -95,31 +79,21 @@ pub fn of_file(project: io.Folder, path: Str) -> Details {
 }
 
 fn of_output(project: io.Folder, path: Str) -> Output {
-  details = of_file(project, path) catch io.Error { reason: :missing, .. } {
-    return Output { path, sha256: none, is_executable: false }
-  }
-
-  Output { path, sha256: details.sha256, is_executable: details.is_executable }
+  Output { path, details: of_file(project, path) catch io.Error { reason: :missing, .. } { none } }
 }
 
 pub fn of_outputs(project: io.Folder, paths: [Text]) -> List<Output> {
   claim if succeeds { result.map(output => output.path) == paths }
   claim if succeeds {
     every output in result {
-      if output.sha256 is some(sha256) {
-        any of_file(_, path) returned details {
-          path == output.path
-            and details.sha256 == sha256
-            and details.is_executable == output.is_executable
-        }
-      }
+      if output.details is some(details) { of_file(_, output.path) returned details }
     }
   }
 
   // An output is only called missing if it is, and not if it just couldn't be read.
   claim if succeeds {
     every output in result {
-      if output.sha256 is none {
+      if output.details is none {
         of_file(_, output.path) failed io.Error { reason: :missing, .. }
       }
     }

@@ -1,7 +1,7 @@
 // Decides which of a step's old outputs stay, because its run has made just the same file.
 import io
-import ./checksums { Details }
-import ./receipt { Made, Output, Saved }
+import ./checksums
+import ./receipt { Details, Made, Output, Saved, owner_may_execute }
 
 // Whether a command has removed the file, put something else in its place or made it unreadable.
 fn means_spoiled(error: io.Error) -> Bool {
@@ -17,7 +17,7 @@ fn is_familiar<T: Equal>(made: T?, last_made: T?, in_file: T?) -> Bool {
 // Whether `made` has nothing that the file lacks.
 fn brings_nothing_new(made: Made, last_made: read Made?, file: Details) -> Bool {
   made.sha256 == file.sha256
-    and made.is_executable == some(file.is_executable)
+    and made.is_executable == some(file.is_executable())
     and is_familiar(made.mode, last_made?.mode, some(file.mode))
     and is_familiar(made.user, last_made?.user, some(file.user))
     and is_familiar(made.group, last_made?.group, some(file.group))
@@ -39,7 +39,7 @@ spec fn loses_nothing(made: Made, previous: [Made]) -> Bool {
   any checksums.of_file(_, path) returned file {
     path == made.path
       and file.sha256 == made.sha256
-      and made.is_executable == some(file.is_executable)
+      and made.is_executable == some(owner_may_execute(file.mode))
       and (made.mode == some(file.mode)
         or any last_time in previous { last_time.path == path and last_time.mode == made.mode })
       and (made.user == some(file.user)
@@ -56,14 +56,7 @@ spec fn loses_nothing(made: Made, previous: [Made]) -> Bool {
 // Whether the old file couldn't be read or compared, or differed.
 spec fn was_seen_to_differ(made: Made) -> Bool {
   checksums.of_file(_, made.path) failed _ or any checksums.of_file(_, path) returned file {
-    path == made.path
-      and (file.sha256 != made.sha256
-        or made.is_executable != some(file.is_executable)
-        or made.mode != some(file.mode)
-        or made.user != some(file.user)
-        or made.group != some(file.group)
-        or made.attributes is none
-        or made.attributes != file.attributes)
+    path == made.path and (made.attributes is none or not receipt.records(made, file))
   }
 }
 
@@ -83,7 +76,7 @@ pub fn to_keep(project: io.Folder, saved: Saved, before: [Output], staged: [Made
   // With a receipt, a file is replaced only if it differed before the commands, or does now.
   claim if succeeds and saved is :intact(_) {
     every at, made in staged {
-      result.has(made.path) or before[at].sha256 != made.sha256 or was_seen_to_differ(made)
+      result.has(made.path) or before[at].details?.sha256 != made.sha256 or was_seen_to_differ(made)
     }
   }
 
@@ -91,7 +84,8 @@ pub fn to_keep(project: io.Folder, saved: Saved, before: [Output], staged: [Made
   :intact(previous) = saved else return kept
   last_made = Map.of(previous.outputs, output => (output.path, output))
   for at, made in staged {
-    if before[at].sha256 == made.sha256 and is_in_place(project, made, last_made.get(made.path)) {
+    if before[at].details?.sha256 == made.sha256
+        and is_in_place(project, made, last_made.get(made.path)) {
       kept.add(made.path)
     }
   }

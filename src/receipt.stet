@@ -3,7 +3,32 @@ import json { Json }
 
 pub data Checksum { path: Text, sha256: Text }
 
-// An output as its step finished it. Older receipts lack some or all of the optional fields.
+// All that counts of an output's file, as it's read from the disk.
+pub data Details {
+  sha256: Text,
+  mode: Int,
+  user: Int,
+  group: Int,
+  attributes: Text?,  // A checksum of its extended attributes, or none if one can't be read.
+}
+
+// Of the mode's three octal digits, the owner's is odd if the owner may execute the file.
+pub spec fn owner_may_execute(mode: Int) -> Bool { mode.floor_div(64).floor_mod(2) == 1 }
+
+const owner_execute_bit = 0o100
+
+pub fn Details.is_executable(self) -> Bool {
+  claim result == owner_may_execute(@mode)
+
+  (@mode & owner_execute_bit) != 0
+}
+
+// A declared output, and the details of the file in its place, or none if that's missing.
+pub data Output { path: Text, details: Details? }
+
+// An output's details as a receipt records them. It differs from Details only so that older
+// receipts still load. The first ones had just the path and the checksum. The executable bit came
+// next, which is why it stands apart from the mode. Then came the mode, and then the other three.
 pub data Made {
   path: Text,
   sha256: Text,
@@ -12,7 +37,24 @@ pub data Made {
   mode: Int? = none,
   user: Int? = none,
   group: Int? = none,
-  attributes: Text? = none,  // A checksum of its extended attributes, if they could all be read.
+  attributes: Text? = none,
+}
+
+// Whether `made` has every one of these details.
+pub spec fn records(made: Made, details: Details) -> Bool {
+  made.sha256 == details.sha256
+    and made.is_executable == some(owner_may_execute(details.mode))
+    and made.mode == some(details.mode)
+    and made.user == some(details.user)
+    and made.group == some(details.group)
+    and made.attributes == details.attributes
+}
+
+pub fn Made.of(path: Str, details: Details) -> Made {
+  claim result.path == path and records(result, details)
+
+  Details { sha256, mode, user, group, attributes } = details
+  Made { path, sha256, is_executable: details.is_executable(), mode, user, group, attributes }
 }
 
 pub fn Made.checksum(self) -> Checksum { Checksum { path: @path, sha256: @sha256 } }
@@ -38,9 +80,6 @@ pub fn Saved.found_inputs(self) -> [Checksum] {
 pub type State = file(sha256: Text) | missing | unreadable | undeclared_output(maker: Text)
 
 pub data FoundInput { recorded: Checksum, now: State }
-
-// An output as it is now. It has no checksum if it's missing.
-pub data Output { path: Text, sha256: Text?, is_executable: Bool }
 
 pub type Cause =
   | no_receipt
@@ -76,13 +115,13 @@ pub fn Cause.message(self) -> Text {
 }
 
 spec fn bit_has_flipped(made: Made, output: Output) -> Bool {
-  made.is_executable == some(not output.is_executable)
+  output.details is some(file) and made.is_executable == some(not owner_may_execute(file.mode))
 }
 
 spec fn all_match(recorded: [Made], outputs: [Output]) -> Bool {
   recorded.size == outputs.size and every at in 0..outputs.size {
     outputs[at].path == recorded[at].path
-      and outputs[at].sha256 == recorded[at].sha256
+      and outputs[at].details?.sha256 == recorded[at].sha256
       and not bit_has_flipped(recorded[at], outputs[at])
   }
 }
@@ -136,11 +175,13 @@ spec fn is_true(
     :input_now_made(path, maker) => any input in found {
       input.recorded.path == path and input.now is :undeclared_output(name) and name == maker
     }
-    :output_missing(path) => any output in outputs { output.path == path and output.sha256 is none }
+    :output_missing(path) => any output in outputs {
+      output.path == path and output.details is none
+    }
     :output_changed(path) => any at in 0..min(outputs.size, receipt.outputs.size) {
       outputs[at].path == path
         and receipt.outputs[at].path == path
-        and (outputs[at].sha256 != receipt.outputs[at].sha256
+        and (outputs[at].details?.sha256 != receipt.outputs[at].sha256
           or bit_has_flipped(receipt.outputs[at], outputs[at]))
     }
   }
@@ -182,6 +223,10 @@ fn found_causes(inputs: [FoundInput], said: Set<Cause>) -> List<Cause> {
   reasons
 }
 
+fn Made.matches(self, file: Details) -> Bool {
+  @sha256 == file.sha256 and (@is_executable is none or @is_executable == file.is_executable())
+}
+
 fn output_causes(recorded: [Made], outputs: [Output]) -> List<Cause> {
   claim result.is_empty() == all_match(recorded, outputs)
 
@@ -189,11 +234,9 @@ fn output_causes(recorded: [Made], outputs: [Output]) -> List<Cause> {
   var reasons = List<Cause>()
   for at, output in outputs {
     if output.path != recorded[at].path { return [:output_list_changed] }
-    if output.sha256 is none {
-      reasons.push(:output_missing(output.path))
-    } else if output.sha256 != recorded[at].sha256
-        or (recorded[at].is_executable is some(was) and output.is_executable != was) {
-      reasons.push(:output_changed(output.path))
+    match output.details {
+      none => reasons.push(:output_missing(output.path))
+      some(file) => if not recorded[at].matches(file) { reasons.push(:output_changed(output.path)) }
     }
   }
 
@@ -226,16 +269,18 @@ pub fn causes(
   // date.
   claim if result.is_empty() {
     every output in outputs {
-      output.sha256 is some(sha256)
+      output.details is some(file)
         and saved is :intact(receipt)
-        and any made in receipt.outputs { made.path == output.path and made.sha256 == sha256 }
+        and any made in receipt.outputs { made.path == output.path and made.sha256 == file.sha256 }
     }
   }
 
   // Nor does one that has lost or gained its executable bit since its receipt recorded it.
   claim if result.is_empty() and saved is :intact(receipt) {
     every at, made in receipt.outputs {
-      if made.is_executable is some(was) { outputs[at].is_executable == was }
+      if made.is_executable is some(was) {
+        outputs[at].details is some(file) and owner_may_execute(file.mode) == was
+      }
     }
   }
 

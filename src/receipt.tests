@@ -9,12 +9,14 @@ const receipt = Receipt {
   ],
 }
 
-fn outputs(x: Text?, y: Text?) -> List<Output> {
-  [
-    Output { path: "x", sha256: x, is_executable: true },
-    Output { path: "y", sha256: y, is_executable: false },
-  ]
+fn output(path: Str, contents: Text?, mode: Int) -> Output {
+  Output {
+    path,
+    details: contents.map(sha256 => Details { sha256, mode, user: 0, group: 0, attributes: none }),
+  }
 }
+
+fn outputs(x: Text?, y: Text?) -> List<Output> { [output("x", x, 0o755), output("y", y, 0o644)] }
 
 fn explain(commands: [Text], inputs: [Checksum], now: [Output]) -> Text {
   causes(:intact(receipt), "/here", commands, false, inputs, [], now)

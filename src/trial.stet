@@ -37,13 +37,7 @@ fn start_watching(edit watch: FolderWatch, readings: [Reading], other_folders: [
 // Whether this is what was read from the output's place in the staging folder.
 spec fn was_staged(step: Step, made: Made) -> Bool {
   any checksums.of_file(_, path) returned details {
-    path == staging.path_of(step, made.path)
-      and details.sha256 == made.sha256
-      and made.is_executable == some(details.is_executable)
-      and made.mode == some(details.mode)
-      and made.user == some(details.user)
-      and made.group == some(details.group)
-      and made.attributes == details.attributes
+    path == staging.path_of(step, made.path) and receipt.records(made, details)
   }
 }
 
@@ -57,16 +51,7 @@ fn read_staged(project: io.Folder, step: Step) -> List<Made> {
   for output in step.outputs {
     path = staging.path_of(step, output)
     if project.stat(path)?.kind != :file { fail NotWritten { output } }
-    details = checksums.of_file(project, path)
-    staged.push(Made {
-      path: output,
-      sha256: details.sha256,
-      is_executable: details.is_executable,
-      mode: details.mode,
-      user: details.user,
-      group: details.group,
-      attributes: details.attributes,
-    })
+    staged.push(Made.of(output, checksums.of_file(project, path)))
   }
 
   staged
