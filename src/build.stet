@@ -6,11 +6,13 @@ import ./checksums
 import ./folder_watch { FolderWatch }
 import ./found_inputs
 import ./inputs
+import ./output_index { OutputIndex }
 import ./plan { Plan }
 import ./reader { Reader }
 import ./receipt { Checksum, Receipt, Saved }
 import ./receipt_files
 import ./report
+import ./routes
 import ./shell
 import ./staging
 import ./trial { ReadBefore }
@@ -21,6 +23,8 @@ type Build {
   workspace: Workspace,
   plan: read Plan,
   finished: Map<Text, Text> = Map(),  // The checksum of each output whose step has finished.
+  // Only a step that's up to date leaves its index for the next, since it has changed no output.
+  spare_index: OutputIndex? = none,
 }
 
 // Why an input that another step makes can't be used.
@@ -36,14 +40,12 @@ fn Build.unfinished_maker(self, step: Step) -> Text? {
 }
 
 // Fails if the input is some step's output, unless it has the bytes that its step finished with.
-fn Build.check_origin(self, input: Checksum) {
+fn Build.check_origin(self, index: OutputIndex, root: Str, input: Checksum) {
   if @plan.makers.get(input.path) is some(maker) {
     if @finished.get(input.path) != input.sha256 { fail Untrusted.changed_since(input.path, maker) }
-  } else {
+  } else if index.aliased_output(routes.of(input.path), root) is some(output) {
     // The plan goes by names, so it may not have put that output's step first.
-    for place in inputs.places_in_project(input.path) {
-      if @plan.makers.has(place) { fail Untrusted.alias(input.path, place) }
-    }
+    fail Untrusted.alias(input.path, output)
   }
 }
 
@@ -130,24 +132,26 @@ fn Build.bring_up_to_date(edit self, step: Step) -> Receipt {
     }
   }
 
+  var index = @spare_index.take() else OutputIndex(@workspace.project, @workspace.makers)
   declared = step.inputs.map(path => @workspace.reader.read(path))
   sums = declared.map(reading => reading.checksum)
-  for input in sums { @check_origin(input) }
+  root = routes.project_root()
+  for input in sums { @check_origin(index, root, input) }
 
   outputs = checksums.of_outputs(@workspace.project, step.outputs)
   saved = receipt_files.load(@workspace.project, step)
-  root = io.real_path(".")
-  surveyed = found_inputs.survey(edit @workspace.reader, root, step, saved.found_inputs())
+  surveyed =
+    found_inputs.survey(edit @workspace.reader, edit index, root, step, saved.found_inputs())
   causes = receipt.causes(saved, root, step.commands, step.has_deps, sums, surveyed.inputs, outputs)
   if causes.is_empty() and saved is :intact(matching) {
     report.progress("{step.name}: up to date")
+    @spare_index = index
     return matching
   }
 
   report.progress("{step.name}: running, because {causes.map(cause => cause.message()).join("; ")}")
   read_before = ReadBefore { declared, recorded: surveyed.readings }
   earned = attempt.run(edit @workspace, step, Baseline { inputs: read_before, saved, outputs })
-  @workspace.reader.forget_outputs()
   report.progress("{step.name}: installed {list_outputs(earned, saved)}")
   earned
 }
@@ -185,7 +189,6 @@ fn Build.try_step(edit self, step: Step) -> Bool {
         "input {path} is really the output {output}, and has to be named that way"
     }
 
-    @workspace.reader.forget_outputs()
     report.problem("{step.name}: failed, because {reason}")
     return false
   }
@@ -214,8 +217,17 @@ pub fn run(project: io.Folder, lock: io.Lock, plan: Plan) -> Bool {
     report.progress("{name}: discarded what an interrupted build had staged")
   }
 
-  reader = Reader(project, plan.makers)
-  var build = Build { workspace: Workspace { project, lock, watch: FolderWatch(), reader }, plan }
+  var build = Build {
+    workspace: Workspace {
+      project,
+      lock,
+      makers: plan.makers,
+      watch: FolderWatch(),
+      reader: Reader(),
+    },
+    plan,
+  }
+
   var all_finished = true
   for step in plan.steps {
     if is_interrupted() { return false }

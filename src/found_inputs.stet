@@ -2,12 +2,14 @@
 import io
 import ./inputs { Reading }
 import ./make_rules
+import ./output_index { OutputIndex }
 import ./reader { Reader }
 import ./receipt { Checksum, FoundInput, State }
 import ./routes { Route }
 import ./staging
 import ./stamps { Stamp }
 import ./wholefile { Step }
+import ./workspace { Workspace }
 
 // Why a step's list can't be accepted.
 pub type Refusal =
@@ -33,7 +35,13 @@ fn means_no_file(error: io.Error) -> Bool {
 // The found inputs that a receipt records, as they are now.
 pub data Survey { inputs: List<FoundInput> = [], readings: List<Reading> = [] }
 
-pub fn survey(edit reader: Reader, root: Str, step: Step, recorded: [Checksum]) -> Survey {
+pub fn survey(
+  edit reader: Reader,
+  edit index: OutputIndex,
+  root: Str,
+  step: Step,
+  recorded: [Checksum],
+) -> Survey {
   // None is left out, and none is given a checksum that wasn't just read from its path.
   claim if succeeds { result.inputs.map(input => input.recorded) == recorded }
   claim if succeeds {
@@ -50,7 +58,7 @@ pub fn survey(edit reader: Reader, root: Str, step: Step, recorded: [Checksum]) 
   var surveyed = Survey {}
   for input in recorded {
     now: State = {
-      if reader.undeclared_maker(routes.of(input.path), root, declared_paths) is some(maker) {
+      if index.undeclared_maker(routes.of(input.path), root, declared_paths) is some(maker) {
         State.undeclared_output(maker)
       } else {
         reading = reader.read(input.path)
@@ -109,7 +117,7 @@ fn enters(route: Route, folder: Str, root: Str) -> Bool {
 
 // Returns the found input that a listed path stands for, or none if it's to be ignored.
 fn admit(
-  edit reader: Reader,
+  edit index: OutputIndex,
   root: Str,
   step: Step,
   declared_paths: Set<Text>,
@@ -119,7 +127,7 @@ fn admit(
   claim if succeeds {
     any routes.of(path) returned followed {
       path == listed
-        and any Reader.undeclared_maker(_, checked, _, allowed) returned maker {
+        and any OutputIndex.undeclared_maker(_, checked, _, allowed) returned maker {
           checked == followed and allowed == declared_paths and maker is none
         }
     }
@@ -129,7 +137,7 @@ fn admit(
   claim if succeeds { result == listed or enters returned true }
 
   route = routes.of(listed)
-  if reader.undeclared_maker(route, root, declared_paths) is some(maker) {
+  if index.undeclared_maker(route, root, declared_paths) is some(maker) {
     fail Refusal.undeclared(listed, maker)
   }
 
@@ -201,8 +209,7 @@ pub data Confirmed {
 // if one has changed since. Those in `declared` and `recorded` were read before the commands, and
 // the former have been read again already.
 pub fn confirm(
-  project: io.Folder,
-  edit reader: Reader,
+  edit workspace: Workspace,
   step: Step,
   start: Stamp,
   declared: [Reading],
@@ -239,13 +246,14 @@ pub fn confirm(
     }
   }
 
-  reader.forget_outputs()
-  root = io.real_path(".")
+  // The commands may have linked to an output, or moved the project.
+  var index = OutputIndex(workspace.project, workspace.makers)
+  root = routes.project_root()
   declared_paths = Set.of(step.inputs)
   (declared_at, recorded_at) = (by_path(declared), by_path(recorded))
   read_before = declared + recorded
   var found = Map<Text, Reading>(), needs_root = false
-  paths = read_list(project, step)
+  paths = read_list(workspace.project, step)
   for at, listed in paths {
     invariant every path, reading in found { reading.checksum.path == path }
     invariant every _, reading in found { is_vouched_for(reading, start, declared, recorded) }
@@ -259,9 +267,14 @@ pub fn confirm(
     }
 
     {
-      if admit(edit reader, root, step, declared_paths, listed) is some(path) {
-        reading = declared_at.get(path)
-          else read_unchanged(edit reader, path, recorded_at.get(path), start, read_before)
+      if admit(edit index, root, step, declared_paths, listed) is some(path) {
+        reading = declared_at.get(path) else read_unchanged(
+          edit workspace.reader,
+          path,
+          recorded_at.get(path),
+          start,
+          read_before,
+        )
         if depends_on_root(listed, reading, root) { needs_root = true }
         found[path] = reading
       }

@@ -175,9 +175,3 @@ pub fn expect_older(reading: Reading, start: Stamp, read_before: [Reading]) {
   if end > now { _ = tasks.sleep(end - now) }  // Or the same write would void the next build too.
   fail MayBeHalfWritten { path }
 }
-
-// Returns each path in the project that an input comes to, at a link or at its end.
-pub fn places_in_project(path: Str) -> List<Text> {
-  root = io.real_path(".")
-  routes.of(path).spellings.filter_map(spelling => copy routes.in_project(spelling, root))
-}

@@ -25,6 +25,11 @@ pub data Route {
   hard_linked: FileId? = none,  // The file there, if it has other names too.
 }
 
+// The project's absolute path, with links resolved. Looking it up once for a build won't do, since
+// a command or the user may move the project, and the build goes on in its new place. So each step
+// looks it up to decide, again just before its commands, and once more to read what they listed.
+pub fn project_root() -> Text { io.real_path(".") }
+
 fn names_last_first(path: Str) -> List<Text> {
   names: List<Text> = path.split('/').map(name => copy name)
   names.reversed()
@@ -50,7 +55,7 @@ pub fn of(path: Str) -> Route {
       "" | "." => {}
       ".." if here == "." => {
         // What's above the project depends on where the project is, so go there from the root.
-        ahead.append(names_last_first("{io.real_path(".")}/.."))
+        ahead.append(names_last_first("{project_root()}/.."))
         here = ""
       }
       ".." => here = here.cut_last('/').0

@@ -129,7 +129,7 @@ fn run_with_deps(
   read_before: ReadBefore,
 ) -> Receipt {
   // The found inputs are confirmed against the step's start, while the watch is still running.
-  claim before found_inputs.confirm(_, _, listing, start, declared, recorded) {
+  claim before found_inputs.confirm(_, listing, start, declared, recorded) {
     listing == step
       and staging.next_tick returned start
       and declared == read_before.declared
@@ -160,8 +160,7 @@ fn run_with_deps(
   start_watching(edit workspace.watch, declared + recorded, likely_folders(root))
   start = staging.next_tick(workspace.project, step)
   earned = run_commands(edit workspace, root, step, declared)
-  found =
-    found_inputs.confirm(workspace.project, edit workspace.reader, step, start, declared, recorded)
+  found = found_inputs.confirm(edit workspace, step, start, declared, recorded)
 
   moved = workspace.watch.moved(workspace.project, step)
   expect_unmoved(declared, moved)
@@ -207,7 +206,7 @@ pub fn run(edit workspace: Workspace, step: Step, read_before: ReadBefore) -> Re
   }
 
   staging.prepare(workspace.project, step)
-  root = io.real_path(".")
+  root = routes.project_root()
   if step.has_deps {
     run_with_deps(edit workspace, root, step, read_before)
   } else {

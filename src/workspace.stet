@@ -6,6 +6,7 @@ import ./reader { Reader }
 pub data Workspace {
   project: read io.Folder,
   lock: read io.Lock,
+  makers: read Map<Text, Text>,  // The name of the step that makes each output.
   watch: FolderWatch,
   reader: Reader,
 }
