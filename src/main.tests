@@ -224,13 +224,20 @@ test "an output that's made with the same bytes and another mode is the same as 
   })
 }
 
+// Leaves what an older release would have after it ran `one_step("join x")`. Its receipt has the
+// output's path and checksum, and then `more_fields`.
+fn plant_older_build(more_fields: Str) {
+  sum = `"sha256":"98ea6e4f216f2fb4b69fff9b3a44842c38686ca685f3f55dc48c5d3fb1107be4"`
+  (input, output) = (`{"path":"a",` + sum + "}", `{"path":"x",` + sum + more_fields + "}")
+  files = `"inputs":[` + input + `],"outputs":[` + output + "]"
+  write_file(".whole/receipts/s", `{"commands":["join x"],` + files + "}")
+  for path in ["a", "x"] { write_file(path, "hi\n") }
+}
+
 test "a receipt with no executable bits goes by bytes alone, until its step runs" with scenarios {
   with_project(() => {
-    sum = `"sha256":"98ea6e4f216f2fb4b69fff9b3a44842c38686ca685f3f55dc48c5d3fb1107be4"`
-    files = `"inputs":[{"path":"a",` + sum + `}],"outputs":[{"path":"x",` + sum + `}]`
-    write_file(".whole/receipts/s", `{"commands":["join x"],` + files + "}")
+    plant_older_build("")
     write_file("Wholefile", one_step("join x"))
-    for path in ["a", "x"] { write_file(path, "hi\n") }
     for mode in [0o644, 0o755] {
       set_mode("x", mode)
       expect run_command("") == printed(["s: up to date"])
@@ -284,15 +291,14 @@ test "a step fails if an input is missing, or a folder is in an output's place" 
   })
 }
 
-const voided = "s: failed, because input a changed while it ran, which voids the result\n"
+fn changed(path: Str) -> Text { "input {path} changed while it ran, which voids the result" }
 
 test "an input that changes during a step voids the result, even if it's put back" with scenarios {
   command = each("join x; put a new", "put a new; join x", "put a new; join x; put a one")
   with_project(() => {
     write_file("Wholefile", one_step(command))
     write_file("x", "old")
-    ran = run_command("")
-    expect ran.exit_code == 1 and ran.stderr == voided
+    expect_refused(changed("a"))
     expect read_file("x") == "old" and read_file(".whole/receipts/s") is none
   })
 }
@@ -338,6 +344,16 @@ test "whenever an input is edited, the next build's output is right" with scenar
   })
 }
 
+// Makes deeper folders in d and other, and links that lead into d.
+fn plant_links() {
+  for path in ["d/e/a", "other/e/a"] { write_file(path, path) }
+  main_host().run_function(() => {
+    file_details.make_symlink("d/a", "mid")
+    file_details.make_symlink("mid", "outer")
+    file_details.make_symlink("d/e", "current")
+  })
+}
+
 fn limit_watches(limit: Int?) {
   main_host().edit_disk(disk => { disk.max_watches = limit })
 }
@@ -358,17 +374,11 @@ test "whatever is swapped on the way to an input voids the result, even if it's 
   )
   max_watches: Int? = each(none, 0, 1)
   with_project(() => {
-    for path in ["d/e/a", "other/e/a", "x"] { write_file(path, path) }
-    main_host().run_function(() => {
-      file_details.make_symlink("d/a", "mid")
-      file_details.make_symlink("mid", "outer")
-      file_details.make_symlink("d/e", "current")
-    })
-
+    plant_links()
+    write_file("x", "x")
     limit_watches(max_watches)
     write_file("Wholefile", step_on(input, "swap {swapped}; join x; swap {swapped}"))
-    ran = run_command("")
-    expect ran.exit_code == 1 and ran.stderr == voided.replace("input a", "input {input}")
+    expect_refused(changed(input))
     expect read_file("x") == "x" and read_file(".whole/receipts/s") is none
   })
 }
@@ -982,19 +992,11 @@ test "an output that can't be looked at makes no difference to a step that doesn
   })
 }
 
-fn changed(path: Str) -> Text { "input {path} changed while it ran, which voids the result" }
-
 // Sets up a step s that runs `command`, and then lists `path`. If it `is_recorded`, so did its last
 // run.
 fn with_step_finding(path: Str, is_recorded: Bool, command: Str, scene: fn()) {
   with_project(() => {
-    for file in ["d/e/a", "other/e/a"] { write_file(file, file) }
-    main_host().run_function(() => {
-      file_details.make_symlink("d/a", "mid")
-      file_details.make_symlink("mid", "outer")
-      file_details.make_symlink("d/e", "current")
-    })
-
+    plant_links()
     write_file("Wholefile", finding("size x; list x: {if is_recorded { path } else { "" }}"))
     expect run_command("").exit_code == 0
     write_file("Wholefile", finding("{command}; join x; list x: {path}"))
@@ -1337,11 +1339,8 @@ test "with an older receipt, a file is left alone if it has the new mode" with s
   bit = each("", `,"is_executable":false`)
   mine = each(0o644, 0o600, 0o755)
   with_project(() => {
-    sum = `"sha256":"98ea6e4f216f2fb4b69fff9b3a44842c38686ca685f3f55dc48c5d3fb1107be4"`
-    files = `"inputs":[{"path":"a",` + sum + `}],"outputs":[{"path":"x",` + sum + bit + `}]`
-    write_file(".whole/receipts/s", `{"commands":["join x"],` + files + "}")
+    plant_older_build(bit)
     write_file("Wholefile", one_step("join x; mode x 644"))
-    for path in ["a", "x"] { write_file(path, "hi\n") }
     set_mode("x", mine)
     expect left_alone(["x"]).has("x") == (mine == 0o644) and mode_of("x") == 0o644
   })
@@ -1351,12 +1350,8 @@ test "with an older receipt, any other owner, group or attribute gets an output 
     with scenarios {
   mine: Change? = each(none, :user(1), :group(1), :tag(:empty))
   with_project(() => {
-    sum = `"sha256":"98ea6e4f216f2fb4b69fff9b3a44842c38686ca685f3f55dc48c5d3fb1107be4"`
-    output = `{"path":"x",` + sum + `,"is_executable":false,"mode":420}`
-    files = `"inputs":[{"path":"a",` + sum + `}],"outputs":[` + output + "]"
-    write_file(".whole/receipts/s", `{"commands":["join x"],` + files + "}")
+    plant_older_build(`,"is_executable":false,"mode":420`)
     write_file("Wholefile", one_step("join x"))
-    for path in ["a", "x"] { write_file(path, "hi\n") }
     made = properties_of("x")
     if mine is some(change) { change_by_hand(change) }
     expect is_up_to_date()
