@@ -39,27 +39,19 @@ says 'use: up to date'
 [ "$(./tool)" = hi ]
 
 # Each of these writes half an output.
-fails_because() {
-  echo old > x
-  one_step "$1"
-  build 1
-  says "s: failed, because $2"
-  holds x old
-}
-
-fails_because 'echo half > "$OUT"; false; true' 'its command exited with 1'
-fails_because '(echo half; exit 7) | cat > "$OUT"' 'its command exited with 7'
-fails_because 'echo half > "$OUT"; kill -9 $$' 'its command was killed by signal 9'
-fails_because 'echo half > "$OUT"; (sleep 60; echo rest >> "$OUT") &' \
+line_fails 'echo half > "$OUT"; false; true' 'its command exited with 1'
+line_fails '(echo half; exit 7) | cat > "$OUT"' 'its command exited with 7'
+line_fails 'echo half > "$OUT"; kill -9 $$' 'its command was killed by signal 9'
+line_fails 'echo half > "$OUT"; (sleep 60; echo rest >> "$OUT") &' \
   'its command left a process running'
-fails_because 'echo half > "$OUT"; setsid sleep 60 &' 'its command left a process running'
-fails_because 'head -n 1 <(echo half; sleep 60) > "$OUT"' 'its command left a process running'
-fails_because 'sleep 5 & exit 3' 'its command exited with 3'
+line_fails 'echo half > "$OUT"; setsid sleep 60 &' 'its command left a process running'
+line_fails 'head -n 1 <(echo half; sleep 60) > "$OUT"' 'its command left a process running'
+line_fails 'sleep 5 & exit 3' 'its command exited with 3'
 
 # A job gets no time to end, though its line has a substitution or seems to.
 printf 'printf half\nsleep 0.5\nkill -9 $$\n' > gen.sh
-fails_because 'sh gen.sh > "$OUT" 2> >(grep -v warn >&2) &' 'its command left a process running'
-fails_because 'sh gen.sh > "$OUT" & echo "f<int>(1)" > /dev/null' \
+line_fails 'sh gen.sh > "$OUT" 2> >(grep -v warn >&2) &' 'its command left a process running'
+line_fails 'sh gen.sh > "$OUT" & echo "f<int>(1)" > /dev/null' \
   'its command left a process running'
 
 # A program that's killed inside a substitution, where bash takes no notice.
@@ -67,17 +59,17 @@ printf '#!/bin/sh\necho half\nkill -${1:-KILL} $$\n' > gen
 chmod +x gen
 for command in 'cat <(./gen)' 'cat <(./gen TERM | sort) <(echo more) | cat' 'echo "$(./gen HUP)"' \
   'v=$(./gen; echo more); echo "$v"' 'f() { ./gen; echo more; }; export v=`f`; echo "$v"'; do
-  fails_because "$command > \"\$OUT\"" 'a part of its command was killed'
+  line_fails "$command > \"\$OUT\"" 'a part of its command was killed'
 done
-fails_because './gen > "$OUT"' 'its command exited with 137'
+line_fails './gen > "$OUT"' 'its command exited with 137'
 
 # The pipeline's own status is gunzip's 1, for an archive that was cut short.
 printf '#!/bin/sh\nseq 100000 | gzip | head -c 100000\nkill -KILL $$\n' > fetch
 chmod +x fetch
-fails_because 'cat <(./fetch | gunzip) > "$OUT"' 'a part of its command was killed'
+line_fails 'cat <(./fetch | gunzip) > "$OUT"' 'a part of its command was killed'
 
 # A line that silences echo doesn't silence the report of a kill.
-fails_because 'echo() { :; }; cat <(./gen) > "$OUT"' 'a part of its command was killed'
+line_fails 'echo() { :; }; cat <(./gen) > "$OUT"' 'a part of its command was killed'
 
 # More kills than a pipe has room to report. A status stands in for each, since that's quicker.
 one_step 'f() { return 139; }; v=$(for n in {1..70000}; do f; done; true); echo half > "$OUT"'
@@ -125,10 +117,10 @@ succeeds_with ': >(:); (sh gen.sh &)' half
 (
   echo 'set +o pipefail' > setup
   export BASH_ENV="$PWD/setup"
-  fails_because './gen | cat > "$OUT"' 'its command exited with 137'
+  line_fails './gen | cat > "$OUT"' 'its command exited with 137'
 )
 
 # Only a regular file is an output.
 for make in 'ln -s "$PWD/a"' mkdir mkfifo; do
-  fails_because "$make \"\$OUT\"" "it didn't write the file \$STAGE/x"
+  line_fails "$make \"\$OUT\"" "it didn't write the file \$STAGE/x"
 done

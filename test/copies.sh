@@ -66,8 +66,7 @@ done
 "attributes":"e3b0c44298fc1c149afbf4c8996fb92427ae41e4649b934ca495991b7852b855"}],
 "found":[{"path":"/no-such-place/h","sha256":"$sum"}],"root":"/no-such-place"}
 END
-  build 0
-  printed 's: running, because the project was moved or copied; input /no-such-place/h is missing' \
+  prints 's: running, because the project was moved or copied; input /no-such-place/h is missing' \
     's: installed x (same as before)'
 )
 

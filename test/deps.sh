@@ -8,19 +8,13 @@ finding() {
   printf 'step s\nout x\ndeps\nrun %s; echo "x: %s" > "$DEPS"\n' "$1" "$2" > Wholefile
 }
 
-fails() {
-  echo old > x
-  build 1
-  says "s: failed, because $1"
-  holds x old
-}
-
-# Both on the run that first finds $2, and once it's recorded.
-voids() {
+# The command $1 changes $2, which voids both the run that first finds it and one after it's
+# recorded.
+voids_found() {
   rm -rf .whole
   for _ in first later; do
     finding "$1; : > \"\$OUT\"" "$2"
-    fails "input $2 changed while it ran, which voids the result"
+    is_voided_by "$2"
     finding ': > "$OUT"' "$2"
     build 0
   done
@@ -30,12 +24,12 @@ mkdir -p project/d/e project/other outside/e outside/other
 cd project
 for file in h d/e/h other/h ../outside/e/h ../outside/other/h; do echo "$file" > "$file"; done
 ln -s h link
-voids 'cp -p h kept; echo new > h; cp -p kept h' h
-voids 'mv h kept; echo new > h; mv kept h' "$PWD/h"
-voids 'ln -sf other/h link; ln -sf h link' link
-voids 'mv d kept; mv kept d; touch d/new' d/e/h
-voids 'mv d/e kept; mv other d/e; mv d/e other; mv kept d/e' d/e/h
-voids '(cd ../outside; mv e kept; mv other e; mv e other; mv kept e)' ../outside/e/h
+voids_found 'cp -p h kept; echo new > h; cp -p kept h' h
+voids_found 'mv h kept; echo new > h; mv kept h' "$PWD/h"
+voids_found 'ln -sf other/h link; ln -sf h link' link
+voids_found 'mv d kept; mv kept d; touch d/new' d/e/h
+voids_found 'mv d/e kept; mv other d/e; mv d/e other; mv kept d/e' d/e/h
+voids_found '(cd ../outside; mv e kept; mv other e; mv e other; mv kept e)' ../outside/e/h
 
 # Nothing that came before a step voids it, however recent, and nor does a time that was set by hand.
 for n in $(seq 20); do
@@ -50,13 +44,13 @@ finding 'touch new d/newer ../new; : > "$OUT"' "d/e/h $PWD/h"
 build 0
 
 finding 'rm h; : > "$OUT"' "$PWD/h"
-fails "input $PWD/h changed while it ran, which voids the result"
+is_voided_by "$PWD/h"
 echo back > h
 
 mkfifo pipe
 for path in pipe /dev/null h/ "$(printf '%0300d' 0)"; do
   finding ': > "$OUT"' "$path"
-  fails "\$DEPS names $path, which isn't a file"
+  fails_because "\$DEPS names $path, which isn't a file"
 done
 
 printf 'step s\nout x\ndeps\nrun : > "$OUT"; printf "x: h\\0h" > "$DEPS"\n' > Wholefile
@@ -65,7 +59,7 @@ grep -qF "which isn't a file" log || die "a NUL byte gave: $(cat log)"
 
 for command in 'mkdir "$DEPS"' 'mkfifo "$DEPS"' 'ln -s "$PWD/h" "$DEPS"'; do
   printf 'step s\nout x\ndeps\nrun : > "$OUT"; %s\n' "$command" > Wholefile
-  fails "it didn't write the file \$DEPS"
+  fails_because "it didn't write the file \$DEPS"
 done
 
 # A build goes on if the project is moved between two of its steps.

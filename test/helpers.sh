@@ -19,8 +19,14 @@ says() {
 }
 
 # Takes every line that the last build printed.
-printed() {
+says_only() {
   holds log "$(printf '%s\n' "$@")"
+}
+
+# Runs a build that has to succeed, and to print just these lines.
+prints() {
+  build 0
+  says_only "$@"
 }
 
 holds() {
@@ -30,6 +36,27 @@ holds() {
 # Declares a step named s that makes x by the command $1, from the input $2 or else from a.
 one_step() {
   printf 'step s\nin %s\nout x\nrun %s\n' "${2:-a}" "$1" > Wholefile
+}
+
+# Runs a build in which step s has to fail for the reason $1, and to leave its old output x.
+fails_because() {
+  echo old > x
+  (
+    build 1
+    says "s: failed, because $1"
+    holds x old
+  ) || die "that was for: $(cat Wholefile)"
+}
+
+# The same, for a step whose only command is $1, and the reason $2.
+line_fails() {
+  one_step "$1"
+  fails_because "$2"
+}
+
+# The same, for a step whose input $1 changes while it runs.
+is_voided_by() {
+  fails_because "input $1 changed while it ran, which voids the result"
 }
 
 # Waits up to 30 s for a command to succeed.

@@ -8,12 +8,9 @@ echo whole > a
 # It would end by itself, well within the time that a program in >(…) gets.
 echo 'trap "" TERM; printf half; for n in $(seq 150); do sleep 0.01; done; touch survived' > gen
 
-is_refused() {
-  echo old > x
-  one_step "$1"
-  "$PROGRAM" > log 2>&1 && die "$1: installed '$(cat x)'"
-  says 's: failed, because its command left a process running'
-  holds x old
+# The line $1 leaves a job, which has to fail its step and be killed.
+leaves_job() {
+  line_fails "$1" 'its command left a process running'
   [ ! -e survived ] || die "$1: the job wasn't killed"
 }
 
@@ -31,21 +28,21 @@ for rest in ':' ': "f<int>(1)"' 'cat <(cat a)' 'tee >(sleep 0.1; cat) < a'; do
     "true | $gen | true & sleep 0.05" "f() { $gen & }; f" "coproc $gen" "$gen & true & wait \$!" \
     "$gen & kill -STOP \$!" "set -m; $gen &" "trap '$gen &' EXIT"
   do
-    is_refused "$rest; $job"
+    leaves_job "$rest; $job"
   done
 
   for ending in ':' 'exit 0' 'exec true' 'command exec true' 'disown -a' 'trap - EXIT' \
     'builtin exit' '\exit' 'set -o posix; exit' 'builtin disown' '. ./leave' \
     'trap "exit 0" EXIT; exit' 'trap "exit 0" EXIT TERM; kill $$; sleep 1'
   do
-    is_refused "$gen & $rest; $ending"
-    is_refused "$rest; f() { $gen & $ending; }; f"
+    leaves_job "$gen & $rest; $ending"
+    leaves_job "$rest; f() { $gen & $ending; }; f"
   done
 
   echo "$gen &" > start
   for setup in 'trap : EXIT' 'trap "" EXIT' 'trap - EXIT DEBUG ERR' 'IFS=1; set +eu' 'exec > out'; do
-    is_refused "$setup; $rest; ($gen) &"
-    is_refused "$setup; $rest; . ./start"
+    leaves_job "$setup; $rest; ($gen) &"
+    leaves_job "$setup; $rest; . ./start"
   done
 done
 
@@ -79,13 +76,13 @@ passes "for n in {1..50}; do sleep 5 & kill \$!; wait \$! && exit 1; done; $slow
 (
   echo 'trap "echo from setup" EXIT' > setup
   export BASH_ENV="$PWD/setup"
-  is_refused "$gen 2> >(cat) &"
+  leaves_job "$gen 2> >(cat) &"
   says 'from setup'
 )
 (
   export POSIXLY_CORRECT=1
   passes "$slow; exit"
-  is_refused "$gen 2> >(cat) & exit"
+  leaves_job "$gen 2> >(cat) & exit"
 )
 
 # A job is killed just the same if its shell fails.

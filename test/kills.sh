@@ -98,7 +98,7 @@ is_killed() {
   echo old > x
   three_steps "$1"
   build 1
-  printed 's: running, because it has no receipt' "s: failed, because $2" \
+  says_only 's: running, because it has no receipt' "s: failed, because $2" \
     "t: skipped, because step s didn't finish" \
     'look: running, because it has no receipt' old 'look: installed seen'
 }
@@ -112,17 +112,15 @@ three_steps 'cp a "$OUT"; echo "x: a" > "${DEPS:-/dev/null}"'
 mkdir -p .whole/stage/s
 printf wh > .whole/stage/s/x
 build 0 t
-printed 's: discarded what an interrupted build had staged' \
+says_only 's: discarded what an interrupted build had staged' \
   's: running, because it has no receipt' 's: installed x' \
   't: running, because it has no receipt' 't: installed y'
 
 printf who > x
-build 0
-printed "s: running, because output x doesn't match its receipt" 's: installed x (same as before)' \
+prints "s: running, because output x doesn't match its receipt" 's: installed x (same as before)' \
   't: up to date' 'look: up to date'
 
 sed -i '/^step s/a deps' Wholefile
 printf '{"commands":[' > .whole/receipts/t
-build 0
-printed 's: running, because its deps line changed' 's: installed x (same as before)' \
+prints 's: running, because its deps line changed' 's: installed x (same as before)' \
   't: running, because its receipt is damaged' 't: installed y' 'look: up to date'

@@ -26,11 +26,8 @@ printf '#!/bin/sh\necho "$1" > requests\nread -r _ < replies\n' > put
 chmod +x put
 
 ./put one
-echo old > x
 one_step './put two; cp a "$OUT"; ./put one'
-build 1
-says "s: failed, because input a changed while it ran, which voids the result"
-holds x old
+is_voided_by a
 
 # A found input can't be synced before the run that first finds it, but it can once it's recorded.
 printf 'step s\nout x\ndeps\nrun sh hook; cp f "$OUT"; echo "x: f" > "$DEPS"\n' > Wholefile
@@ -50,9 +47,7 @@ build 0
 holds x one
 echo './put two; ./put one' > hook
 ./put one
-echo old > x
-build 1
-says "s: failed, because input f changed while it ran, which voids the result"
+is_voided_by f
 
 # Wherever a write falls in a build, and however the file is named, a step that finishes has an
 # output that was made from what its input holds.

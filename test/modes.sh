@@ -52,10 +52,10 @@ EOF
 build 0
 chmod 0 priv
 build 0 c
-holds log 'c: up to date'
+says_only 'c: up to date'
 
 sed -i "s|priv/k|$(printf '%0256d' 0)|" Wholefile
 rm -r .whole
 build 0 c
-holds log "$(printf '%s\n' 'c: running, because it has no receipt' 'c: installed o')"
+says_only 'c: running, because it has no receipt' 'c: installed o'
 cd ..

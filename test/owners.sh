@@ -9,11 +9,6 @@ if ! { chown 12:12 a && python3 -c 'import os; os.setxattr("a", "user.k", b"")';
   exit 0
 fi
 
-prints() {
-  build 0
-  holds log "$(printf '%s\n' "$@")"
-}
-
 same='s: installed x (same as before)'
 looked='look: installed seen (same as before)'
 

@@ -4,17 +4,13 @@ set -e
 . "$(dirname "$0")/helpers.sh"
 
 touch a
-echo old > x
 
 # Takes how the line ends, and the reason that's true of that.
 is_blamed() {
   for other in 'true & wait;' 'sleep 60 &' 'setsid sleep 60 &' ': <(sleep 60);' \
     ': >(sleep 0.05);' ': >(sleep 60); sleep 60 &'
   do
-    one_step "echo half > \"\$OUT\"; $other echo \$! > other; $1"
-    build 1
-    says "s: failed, because $2"
-    holds x old
+    line_fails "echo half > \"\$OUT\"; $other echo \$! > other; $1" "$2"
     has_ended "$(cat other)" || die "$other $1: a process was left running"
   done
 }

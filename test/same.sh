@@ -3,11 +3,6 @@
 set -e
 . "$(dirname "$0")/helpers.sh"
 
-prints() {
-  build 0
-  holds log "$(printf '%s\n' "$@")"
-}
-
 # Declares a step named $1, with any further line $2, and a step that prints its outputs' times.
 declare_steps() {
   cat > Wholefile <<END
