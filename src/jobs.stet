@@ -6,8 +6,7 @@ import net
 import system
 import tasks
 import unix
-
-pub type Pid = Int where it > 1
+import ./listings { Pid }
 
 // A pid may be reused, so it takes a start time to name one process.
 pub data ProcessId { pid: Pid, start_time: Int }
@@ -43,19 +42,18 @@ fn JobWatch.find(self, pid: Pid) -> ProcessId? {
   }
 }
 
-fn parse_pid(word: [u8]) -> Pid? { Pid.of(try word.to_int()) }
-
-// A job's first process is listed as `[1]+ 123 Running gen`, and each other as `124 | sort &`.
 fn JobWatch.note(edit self, line: [u8]) {
-  words = line.words().list()
-  if words is ["shell", shell, parent] and @parents.is_empty() {
-    @parents = [shell, parent].filter_map(parse_pid)
-    if parse_pid(shell) is some(pid) { @shell = @find(pid) }
-  } else if line == "exiting" {
-    @is_exiting = true
-  } else if words.first_items(2).filter_map(parse_pid).first() is some(pid) {
-    if @is_exiting { @verdict = :left }
-    if @find(pid) is some(process) { @listed.add(process) }
+  message = listings.parse(line, is_shell_known: not @parents.is_empty()) else return
+  match message {
+    :shell(shell, parent) => {
+      @parents = [shell, parent].filter_map(pid => pid)
+      if shell is some(pid) { @shell = @find(pid) }
+    }
+    :exiting => @is_exiting = true
+    :job(pid) => {
+      if @is_exiting { @verdict = :left }
+      if @find(pid) is some(process) { @listed.add(process) }
+    }
   }
 }
 

@@ -4,6 +4,8 @@ import io
 import net
 import tasks
 import unix
+import ./bash_text { one_line }
+import ./descriptors { Descriptor }
 import ./jobs { JobWatch }
 import ./listings
 import ./staging
@@ -16,15 +18,25 @@ pub data Failed { reason: Text }
 const stop_at_failure = "builtin set -euo pipefail; "
 
 // Bash ignores how a substitution ended, so `cat <(generate)` succeeds though `generate` was killed
-// halfway. This goes before each line, and has a subshell report such an ending to descriptor 20.
-// A status of 128 + N stands for signal N. SIGPIPE, at 141, only means that no more was wanted.
-// A pipeline's own status is only its last failure's, so each of its programs' is looked at too.
-// Descriptor 21 shows whether a report is waiting already, since more would fill the pipe.
-// The line or its caller may have a function named like a builtin, such as `echo`.
-const define_reporter = `_whole_report() { while (($#)); do `
-  + `if (($1 > 128 && $1 <= 192 && $1 != 141 && BASH_SUBSHELL)); then `
-  + `builtin read -t 0 -u 21 || builtin echo >&20; fi; builtin shift; done; }; builtin set -E; `
+// halfway. This function takes statuses, and has a subshell report one that stands for a kill.
+// - A status of 128 + N stands for signal N. SIGPIPE, at 141, only means that no more was wanted.
+// - Nothing is sent if a report is waiting already, since more would fill the pipe.
+// - The line or its caller may have a function named like a builtin, such as `echo`.
+// `set -E` passes the ERR trap, which calls it, on to subshells and functions.
+const define_reporter = one_line("""
+  _whole_report() \{
+    while (($#)); do
+      if (($1 > 128 && $1 <= 192 && $1 != 141 && BASH_SUBSHELL)); then
+        builtin read -t 0 -u {Descriptor.kills_read.number()} ||
+          builtin echo >&{Descriptor.kills_write.number()};
+      fi;
+      builtin shift;
+    done;
+  };
+  builtin set -E;
+  """)
 
+// A pipeline's own status is only its last failure's, so each of its programs' is looked at too.
 const report_kills = `_whole_report "$?" "${PIPESTATUS[@]}"`
 
 // How long the line's other processes may outlast its shell. In `head -n 1 <(generate)`, the
@@ -38,7 +50,7 @@ fn time_to_follow(line: Str) -> Duration {
 // like any other leftover.
 fn script_for(line: Str) -> Text {
   (on_error, body): (Text, Text) = if time_to_follow(line) > 0s {
-    ("{report_kills}; {listings.list_jobs("error")}", listings.around(line))
+    ("{report_kills}; {listings.list_jobs(:error)}", listings.around(line))
   } else {
     (report_kills, line)
   }
@@ -131,11 +143,13 @@ pub fn run(line: Str, root: Str, step: Step, lock: io.Lock) {
     env: variables(root, step),
     // A process that's left behind could go on writing to an output, so it's killed.
     group: :tree(time_to_follow(line)),
-    // If this program is killed, the next build has to wait until the command's processes are gone,
-    // or they could write into its staging folder. So they hold the lock too, at a number that's
-    // above the ones that scripts redirect.
-    extra_fds: [shared_lock.id(), reporter.id(), reports.id(), lister.id()],
-    first_extra_fd: 19,
+    extra_fds: Descriptor.all.map(descriptor => match descriptor {
+      :lock => shared_lock.id()
+      :kills_write => reporter.id()
+      :kills_read => reports.id()
+      :listings => lister.id()
+    }),
+    first_extra_fd: descriptors.first_number,
   }
 
   // Without --norc, bash would read the user's startup files if the build was started by ssh.
