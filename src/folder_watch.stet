@@ -8,7 +8,7 @@ import system
 import tasks
 import unix
 import ./staging
-import ./stamps { Stamp }
+import ./stamps { Stamp, Start }
 import ./wholefile { Step }
 
 const max_catch_up = 2s
@@ -133,8 +133,8 @@ fn FolderWatch.catch_up(edit self, project: io.Folder, step: Step) -> Bool {
   has_caught_up
 }
 
-// Returns the folders that may have been moved since `start`. The step's staging folder has to
-// exist.
+// Returns the folders that may have been moved since the watch began. The step's staging folder has
+// to exist.
 pub fn FolderWatch.moved(edit self, project: io.Folder, step: Step) -> Set<Text> {
   if not @is_moved.is_empty() and not @catch_up(project, step) { @has_lost_events = true }
 
@@ -153,16 +153,16 @@ fn has_both_stamps_changed(path: Str, folder: Folder) -> Bool {
   stamp_at(path) != folder.own and stamp_at(parent_of(path)) != folder.parent
 }
 
-// Returns those of these folders that weren't given to `start`, and may have been moved since the
-// step began at `tick`. It has to follow `moved`, which reads the events.
-pub fn FolderWatch.moved_unforeseen(self, paths: [Text], tick: Stamp) -> Set<Text> {
+// Returns those of these folders that weren't put under watch, and may have been moved since the
+// step's `start`. It has to follow `moved`, which reads the events.
+pub fn FolderWatch.moved_unforeseen(self, paths: [Text], start: Start) -> Set<Text> {
   var moved = Set<Text>()
   for path in Set.of(paths) {
     if @folders.has(path) { continue }
     has_moved = if @watch_ids.get(parent_of(path)) is some(watch_id) and not @has_lost_events {
       @is_moved.get(Entry { watch_id, name: name_of(path) }) == true
     } else {
-      has_changed_since(path, tick) and has_changed_since(parent_of(path), tick)
+      has_changed_since(path, start) and has_changed_since(parent_of(path), start)
     }
 
     if has_moved { moved.add(path) }
@@ -171,6 +171,6 @@ pub fn FolderWatch.moved_unforeseen(self, paths: [Text], tick: Stamp) -> Set<Tex
   moved
 }
 
-fn has_changed_since(path: Str, tick: Stamp) -> Bool {
-  stamps.is_since(stamp_at(path) else return true, tick, Clock.now())
+fn has_changed_since(path: Str, start: Start) -> Bool {
+  stamps.is_since(stamp_at(path) else return true, start, Clock.now())
 }

@@ -7,7 +7,7 @@ import ./reader { Reader }
 import ./receipt { Checksum, FoundInput, State }
 import ./routes { Route }
 import ./staging
-import ./stamps { Stamp }
+import ./stamps { Start }
 import ./wholefile { Step }
 import ./workspace { Workspace }
 
@@ -150,7 +150,7 @@ fn read_unchanged(
   edit reader: Reader,
   path: Str,
   recorded: read Reading?,
-  start: Stamp,
+  start: Start,
   read_before: [Reading],
 ) -> Reading {
   claim if succeeds {
@@ -182,7 +182,7 @@ fn by_path(readings: [Reading]) -> Map<Text, Reading> {
 // them.
 spec fn is_vouched_for(
   reading: Reading,
-  start: Stamp,
+  start: Start,
   declared: [Reading],
   recorded: [Reading],
 ) -> Bool {
@@ -211,7 +211,7 @@ pub data Confirmed {
 pub fn confirm(
   edit workspace: Workspace,
   step: Step,
-  start: Stamp,
+  start: Start,
   declared: [Reading],
   recorded: [Reading],
 ) -> Confirmed {

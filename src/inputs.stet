@@ -6,7 +6,7 @@ import tasks
 import ./checksums
 import ./receipt { Checksum }
 import ./routes
-import ./stamps { Stamp }
+import ./stamps { Stamp, Start }
 
 // The checksum alone would miss an edit that was undone after the command had read it. So a reading
 // also has the stamps of the file and of the links that lead to it, and the folders to watch.
@@ -142,7 +142,7 @@ pub fn confirm(before: Reading) {
 
 // Fails if an input that wasn't read beforehand may have changed since `start`, or a link to it
 // has. One of the inputs that were `read_before` then may be this file by another name.
-pub fn expect_older(reading: Reading, start: Stamp, read_before: [Reading]) {
+pub fn expect_older(reading: Reading, start: Start, read_before: [Reading]) {
   claim if succeeds {
     last Clock.now returned now
       and every stamp in reading.stamps { not stamps.is_since(stamp, start, now) }
@@ -162,7 +162,7 @@ pub fn expect_older(reading: Reading, start: Stamp, read_before: [Reading]) {
 
   // Its pages weren't saved first, so a recent writer may have gone on through a memory map unseen.
   own = reading.stamps.last() else panic("a reading has its file's stamp")
-  if is_recent(own, start.changed.moment()) and is_open_for_writing(system.any_path(path)) == true {
+  if is_recent(own, start.time.moment()) and is_open_for_writing(system.any_path(path)) == true {
     fail MayBeMapped { path }
   }
 

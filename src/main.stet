@@ -26,7 +26,7 @@ claim never uses files except [
   inputs.expose_mapped_writes,
   shell.run,
   staging.prepare,
-  staging.next_tick,
+  staging.wait_for_start,
   staging.reopen,
   staging.install,
   staging.discard,

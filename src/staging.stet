@@ -3,7 +3,7 @@ import file_details
 import io
 import system { FileTime }
 import tasks
-import ./stamps { Stamp }
+import ./stamps { Stamp, Start }
 import ./wholefile { Step, state_folder }
 
 const stages = "{state_folder}/stage"
@@ -59,14 +59,16 @@ fn touch(project: io.Folder, folder: Str) -> Stamp {
   stamps.of(file_details.metadata_in(project, folder) else fail project.error(folder, :missing))
 }
 
-// Returns a stamp whose time is after every change so far, and not after any that's to come. The
-// clock for files lags behind the real one, so this touches the staging folder until that ticks.
-pub fn next_tick(project: io.Folder, step: Step) -> Stamp {
+// Returns the start for commands that are about to run. The clock for files lags behind the real
+// one, so this touches the staging folder until that ticks.
+pub fn wait_for_start(project: io.Folder, step: Step) -> Start {
   before = touch(project, folder_of(step))
   loop {
     is_overdue = stamps.have_settled([before])
     now = touch(project, folder_of(step))
-    if now != before or is_overdue or tasks.sleep(1ms) is not :woke { return now }
+    if now != before or is_overdue or tasks.sleep(1ms) is not :woke {
+      return Start { device: now.device, time: now.changed }
+    }
   }
 }
 

@@ -22,6 +22,10 @@ claim every a: unix.Metadata, b: unix.Metadata {
     == (a.device == b.device and a.inode == b.inode and a.changed == b.changed and a.size == b.size)
 }
 
+// When a step's commands began, by the clock of the disk that has its staging folder. That time is
+// after every earlier change on that disk, and not after any later one.
+pub data Start { device: Int, time: FileTime }
+
 // How long it is until a write is sure to get a later time than `changed`. Linux's clock for files
 // ticks at least every 10 ms, but some file systems keep only whole or even seconds.
 fn time_to_next_tick(changed: FileTime, now: Moment) -> Duration {
@@ -57,17 +61,16 @@ fn max_rounding(changed: FileTime) -> Duration {
   }
 }
 
-// Whether a stamp may be from a change that was made after `start`, which is from
-// staging.next_tick.
-pub fn is_since(stamp: Stamp, start: Stamp, now: Moment) -> Bool {
+// Whether a stamp may be from a change that was made after `start`.
+pub fn is_since(stamp: Stamp, start: Start, now: Moment) -> Bool {
   // No change between the start and now is missed, and on the same disk no earlier one is counted.
-  claim if stamp.changed >= start.changed and stamp.changed.moment() <= now { result }
-  claim if stamp.changed < start.changed and stamp.device == start.device { not result }
+  claim if stamp.changed >= start.time and stamp.changed.moment() <= now { result }
+  claim if stamp.changed < start.time and stamp.device == start.device { not result }
 
   if stamp.changed.moment() - now > max_clock_lead { return false }
-  stamp.changed >= start.changed
+  stamp.changed >= start.time
     or (stamp.device != start.device
-      and start.changed.moment() - stamp.changed.moment() < max_rounding(stamp.changed))
+      and start.time.moment() - stamp.changed.moment() < max_rounding(stamp.changed))
 }
 
 // Nothing records when a write ended. So it's taken to last at most 100 ms for each whole 10 MB of
@@ -77,12 +80,12 @@ const max_unit_time = 100ms
 const max_write = 1 << 31  // Linux writes no more than this in one call.
 
 // If the write that made this stamp may have been under way at `start`, returns when it's over.
-pub fn write_outlasting(stamp: Stamp, start: Stamp) -> Moment? {
+pub fn write_outlasting(stamp: Stamp, start: Start) -> Moment? {
   claim if stamp.size < 10_000_000 { result is none }
-  claim if result is some(end) { start.changed.moment() < end }
+  claim if result is some(end) { start.time.moment() < end }
 
   units = min(stamp.size, max_write) / write_unit
-  if units < 1 or stamp.changed >= start.changed { return none }
+  if units < 1 or stamp.changed >= start.time { return none }
   end = stamp.changed.moment() + max_rounding(stamp.changed) + max_unit_time * units
-  if start.changed.moment() < end { end } else { none }
+  if start.time.moment() < end { end } else { none }
 }

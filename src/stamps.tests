@@ -22,6 +22,8 @@ fn stamp(device: Int, ms: Int) -> Stamp {
   Stamp { device, inode: 1, changed: FileTime.of(Moment.from_ms(ms)), size: 0 }
 }
 
+fn start_at(ms: Int) -> Start { Start { device: 1, time: FileTime.of(Moment.from_ms(ms)) } }
+
 test "a change counts from the tick that a step starts in, allowing for another disk's rounding" {
   (device, ms, expected) = each(
     (1, 7_004, false),
@@ -35,10 +37,10 @@ test "a change counts from the tick that a step starts in, allowing for another 
     (1, 30_000, true),
     (1, 9_999_999_001, false),
   )
-  expect is_since(stamp(device, ms), stamp(1, 7_005), Moment.from_ms(8_000)) == expected
+  expect is_since(stamp(device, ms), start_at(7_005), Moment.from_ms(8_000)) == expected
 }
 
-expect is_since(stamp(2, 7_010), stamp(1, 7_015), Moment.from_ms(8_000))
+expect is_since(stamp(2, 7_010), start_at(7_015), Moment.from_ms(8_000))
 
 test "a write is taken to last 100 ms for each whole 10 MB, as far as Linux's largest" {
   (size, began_ms, end_ms): (Int, Int, Int?) = each(
@@ -55,7 +57,7 @@ test "a write is taken to last 100 ms for each whole 10 MB, as far as Linux's la
     (1 << 62, 38_001, none),
     (1 << 30, 9_999_999_001, none),
   )
-  end = write_outlasting(Stamp { ..stamp(1, began_ms), size }, stamp(1, 60_005))
+  end = write_outlasting(Stamp { ..stamp(1, began_ms), size }, start_at(60_005))
   expect end?.ms() == end_ms
 }
 

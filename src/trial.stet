@@ -131,7 +131,7 @@ fn run_with_deps(
   // The found inputs are confirmed against the step's start, while the watch is still running.
   claim before found_inputs.confirm(_, listing, start, declared, recorded) {
     listing == step
-      and staging.next_tick returned start
+      and staging.wait_for_start returned start
       and declared == read_before.declared
       and recorded == read_before.recorded
       and FolderWatch.moved never called
@@ -140,7 +140,7 @@ fn run_with_deps(
   // The folders that only turned up in the list are asked about too, against that same time.
   claim before FolderWatch.moved_unforeseen(_, asked, start) {
     FolderWatch.moved returned _
-      and staging.next_tick returned start
+      and staging.wait_for_start returned start
       and last found_inputs.confirm returned found
       and asked == found.readings.flat_map(reading => reading.folders)
   }
@@ -158,7 +158,7 @@ fn run_with_deps(
 
   ReadBefore { declared, recorded } = read_before
   start_watching(edit workspace.watch, declared + recorded, likely_folders(root))
-  start = staging.next_tick(workspace.project, step)
+  start = staging.wait_for_start(workspace.project, step)
   earned = run_commands(edit workspace, root, step, declared)
   found = found_inputs.confirm(edit workspace, step, start, declared, recorded)
 
@@ -182,7 +182,7 @@ pub fn run(edit workspace: Workspace, step: Step, read_before: ReadBefore) -> Re
       and checksums.of_file never called
   }
 
-  claim before staging.next_tick(_, _) { shell.run never called }
+  claim before staging.wait_for_start(_, _) { shell.run never called }
 
   // The watch runs unbroken until the inputs have been confirmed, since a folder could be put back
   // just before that. It has to find none of them moved.
