@@ -144,6 +144,13 @@ fn admit(
   lasting_path(listed, route, root, step)
 }
 
+// Whether it passed every check for a newly found input.
+spec fn was_judged_older(reading: Reading, start: Start, read_before: [Reading]) -> Bool {
+  inputs.expect_stamped_before(reading, start) returned _
+    and inputs.expect_no_recent_writer(reading, start) returned _
+    and inputs.wait_and_fail_if_half_written(reading, start, read_before) returned _
+}
+
 // Returns a found input as it's been since `start`, or fails. If it's `recorded`, it's one of
 // the inputs that were `read_before` then.
 fn read_unchanged(
@@ -156,8 +163,7 @@ fn read_unchanged(
   claim if succeeds {
     inputs.confirm(result) returned _ and match recorded {
       some(reading) => result == reading
-      none =>
-        result.checksum.path == path and inputs.expect_older(result, start, read_before) returned _
+      none => result.checksum.path == path and was_judged_older(result, start, read_before)
     }
   }
 
@@ -167,7 +173,9 @@ fn read_unchanged(
   }
 
   reading = reader.read(path)
-  inputs.expect_older(reading, start, read_before)
+  inputs.expect_stamped_before(reading, start)
+  inputs.expect_no_recent_writer(reading, start)
+  inputs.wait_and_fail_if_half_written(reading, start, read_before)
   inputs.confirm(reading)  // Its stamps were taken before its bytes were read.
   reading
 }
@@ -188,8 +196,7 @@ spec fn is_vouched_for(
 ) -> Bool {
   declared.has(reading)
     or (inputs.confirm(reading) returned _
-      and (recorded.has(reading)
-        or inputs.expect_older(reading, start, declared + recorded) returned _))
+      and (recorded.has(reading) or was_judged_older(reading, start, declared + recorded)))
 }
 
 // Whether the path that's recorded for a listed one may mean another file once the project has

@@ -140,15 +140,36 @@ pub fn confirm(before: Reading) {
   }
 }
 
-// Fails if an input that wasn't read beforehand may have changed since `start`, or a link to it
-// has. One of the inputs that were `read_before` then may be this file by another name.
-pub fn expect_older(reading: Reading, start: Start, read_before: [Reading]) {
+fn Reading.file_stamp(self) -> Stamp { @stamps.last() else panic("a reading has its file's stamp") }
+
+// A newly found input wasn't read before its step's commands, so the next three can only look back.
+
+// Fails if the input, or a link to it, has a change time that may be from after `start`.
+pub fn expect_stamped_before(reading: Reading, start: Start) {
   claim if succeeds {
     last Clock.now returned now
       and every stamp in reading.stamps { not stamps.is_since(stamp, start, now) }
   }
 
-  // Nor may the write that last changed it have lasted that long, unless it had these bytes before.
+  now = Clock.now()
+  if reading.stamps.any(stamp => stamps.is_since(stamp, start, now)) {
+    fail Changed { path: reading.checksum.path }
+  }
+}
+
+// Its pages weren't saved first, so a recent writer may have gone on through a memory map unseen.
+pub fn expect_no_recent_writer(reading: Reading, start: Start) {
+  path = reading.checksum.path
+  if is_recent(reading.file_stamp(), start.time.moment())
+      and is_open_for_writing(system.any_path(path)) == true {
+    fail MayBeMapped { path }
+  }
+}
+
+// If the write that last changed it may have been under way at `start`, this sleeps until that has
+// to be over, which can take 21 s, and then fails. Without the sleep, the same write would void the
+// next build too. A file that was `read_before` by another name, with these bytes, is spared.
+pub fn wait_and_fail_if_half_written(reading: Reading, start: Start, read_before: [Reading]) {
   claim if succeeds {
     reading.stamps.last() is some(own)
       and (stamps.write_outlasting(own, start) is none or any other in read_before {
@@ -156,22 +177,14 @@ pub fn expect_older(reading: Reading, start: Start, read_before: [Reading]) {
       })
   }
 
-  path = reading.checksum.path
-  now = Clock.now()
-  if reading.stamps.any(stamp => stamps.is_since(stamp, start, now)) { fail Changed { path } }
-
-  // Its pages weren't saved first, so a recent writer may have gone on through a memory map unseen.
-  own = reading.stamps.last() else panic("a reading has its file's stamp")
-  if is_recent(own, start.time.moment()) and is_open_for_writing(system.any_path(path)) == true {
-    fail MayBeMapped { path }
-  }
-
+  own = reading.file_stamp()
   end = stamps.write_outlasting(own, start) else return
   sha256 = reading.checksum.sha256
   if read_before.any(other => other.stamps.last() == own and other.checksum.sha256 == sha256) {
     return
   }
 
-  if end > now { _ = tasks.sleep(end - now) }  // Or the same write would void the next build too.
-  fail MayBeHalfWritten { path }
+  now = Clock.now()
+  if end > now { _ = tasks.sleep(end - now) }
+  fail MayBeHalfWritten { path: reading.checksum.path }
 }
