@@ -28,6 +28,7 @@ claim never uses files except [
   staging.prepare,
   staging.wait_for_start,
   staging.reopen,
+  staging.leave_mark,
   staging.install,
   staging.discard,
   staging.discard_leftovers,
@@ -59,7 +60,7 @@ fn run(options: Options) -> u8 {
 
   project = io.Folder.open_to_edit(".")
   lock = take_turn(project)
-  planned = plan.make(wholefile.parse(io.read_text("Wholefile")), options.steps)
+  planned = plan.make(wholefile.parse(io.read_text(wholefile.file_name)), options.steps)
   if build.run(project, lock, planned) { 0 } else { 1 }
 }
 
@@ -68,7 +69,7 @@ fn run_and_report(options: Options) -> u8 {
     message = match e {
       io.Error(error) => error.unquoted()
       plan.Problem(problem) => problem.message()
-      wholefile.Mistake(mistake) => "Wholefile:{mistake.line_number}: {mistake.message}"
+      wholefile.Mistake(mistake) => "{wholefile.file_name}:{mistake.line_number}: {mistake.message}"
     }
 
     report.problem("whole: {message}")

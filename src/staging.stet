@@ -51,7 +51,10 @@ pub fn reopen(project: io.Folder, step: Step) {
 // Makes an empty folder in the step's staging folder, by a name that no output can have. It takes
 // the place of $DEPS, which has to have been read.
 pub fn leave_mark(project: io.Folder, step: Step) {
-  prepare(project, Step { name: "{step.name}/{state_folder}", outputs: ["unused"] })
+  claim never uses files except [remove, io.Folder.make_folders]
+
+  remove(project, list_path(step))
+  project.make_folders(list_path(step), durable: false)
 }
 
 fn touch(project: io.Folder, folder: Str) -> Stamp {
