@@ -46,6 +46,7 @@ These hold within the limits that README.md lists.
 
 ### Inputs
 - Inputs are regular files, and may be behind a link.
+- Making other files in an input's folders doesn't void a step, within README.md's limits.
 - A `touch`, a `chmod` or a new hard link of an input during a step voids it, since an edit that was
   undone looks just the same. So does a swap of any link or folder on its path, even if it's put back.
 - A step whose input has only just changed starts up to 20 ms late, so that a further edit can't share
@@ -90,21 +91,3 @@ These hold within the limits that README.md lists.
 - An output that's no longer declared is left where it is.
 - Anything else that a command leaves in its staging folder is discarded, and so are its folders' modes.
   A read-only one doesn't stop an output from being installed, though it does bind the step's commands.
-
-### Limits
-- Three changes to an input aren't seen if they're undone before the step ends: a mount, a folder's
-  move by another machine on a network disk, and a write through a shared memory map of a file that's
-  another user's or isn't on a local disk, as on tmpfs.
-- Making other files in an input's folders doesn't void a step, unless inotify can't watch them or
-  loses events. Then it does if both a folder and its parent changed, since that looks like a swap.
-- Only a kill counts in a substitution, so `cat <(diff a b)` works. An ordinary status there isn't
-  noticed, even for a full disk, or for a kill that `timeout` or `xargs` turns into one.
-- The runner takes descriptors 19 to 22 and bash's ERR trap, and in a line with `<(` or `>(` it has
-  functions or aliases named `exit`, `exec`, `disown` and `kill`. A command should leave those be, and
-  have no function named `builtin`.
-- A command can't use the terminal, so one that asks for a password there fails its step.
-- A command mustn't run `whole` in its own project, since that would wait for the build that it's in.
-- A step's inputs are its commands' arguments, so their names have to fit Linux's limit on those.
-- An output has to be on the same file system as `.whole`, since it's installed by a rename.
-- A kill, a disk fault or a read-only destination folder can stop an installation partway, and leave
-  some outputs old and some new, each whole. The next build runs that step again.

@@ -98,7 +98,7 @@ printf 'step s\nin a\nout x y\nrun %s\n' \
 build 0
 holds y one
 
-# Where rule 1 stops, as README.md says: bash tells nobody of these kills.
+# These are among README.md's limits: bash tells nobody of these kills.
 succeeds_with './gen > part & wait; cat part' half
 succeeds_with 'sh -c "./gen; true"' half
 succeeds_with 'cat <(./gen && echo more)' half
