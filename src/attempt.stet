@@ -1,10 +1,11 @@
 // One attempt at a step: a trial of its commands, and then the installation of what they made.
 import ./checksums
+import ./inputs { ReadBefore }
 import ./old_outputs
 import ./receipt { Output, Receipt, Saved }
 import ./receipt_files
 import ./staging
-import ./trial { ReadBefore }
+import ./trial
 import ./wholefile { Step }
 import ./workspace { Workspace }
 

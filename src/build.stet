@@ -5,7 +5,7 @@ import ./attempt { Baseline }
 import ./checksums
 import ./folder_watch { FolderWatch }
 import ./found_inputs
-import ./inputs
+import ./inputs { ReadBefore }
 import ./output_index { OutputIndex }
 import ./plan { Plan }
 import ./reader { Reader }
@@ -15,7 +15,7 @@ import ./report
 import ./routes
 import ./shell
 import ./staging
-import ./trial { ReadBefore }
+import ./trial
 import ./wholefile { Step }
 import ./workspace { Workspace }
 

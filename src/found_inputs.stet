@@ -1,6 +1,6 @@
 // The inputs that a step's commands find for themselves, and list in $DEPS.
 import io
-import ./inputs { Reading }
+import ./inputs { ReadBefore, Reading }
 import ./make_rules
 import ./output_index { OutputIndex }
 import ./reader { Reader }
@@ -145,7 +145,7 @@ fn admit(
 }
 
 // Whether it passed every check for a newly found input.
-spec fn was_judged_older(reading: Reading, start: Start, read_before: [Reading]) -> Bool {
+spec fn was_judged_older(reading: Reading, start: Start, read_before: ReadBefore) -> Bool {
   inputs.expect_stamped_before(reading, start) returned _
     and inputs.expect_no_recent_writer(reading, start) returned _
     and inputs.wait_and_fail_if_half_written(reading, start, read_before) returned _
@@ -158,7 +158,7 @@ fn read_unchanged(
   path: Str,
   recorded: read Reading?,
   start: Start,
-  read_before: [Reading],
+  read_before: ReadBefore,
 ) -> Reading {
   claim if succeeds {
     inputs.confirm(result) returned _ and match recorded {
@@ -188,15 +188,10 @@ fn by_path(readings: [Reading]) -> Map<Text, Reading> {
 
 // Whether it was read again unchanged, and was either read before the commands or is older than
 // them.
-spec fn is_vouched_for(
-  reading: Reading,
-  start: Start,
-  declared: [Reading],
-  recorded: [Reading],
-) -> Bool {
-  declared.has(reading)
+spec fn is_vouched_for(reading: Reading, start: Start, read_before: ReadBefore) -> Bool {
+  read_before.declared.has(reading)
     or (inputs.confirm(reading) returned _
-      and (recorded.has(reading) or was_judged_older(reading, start, declared + recorded)))
+      and (read_before.recorded.has(reading) or was_judged_older(reading, start, read_before)))
 }
 
 // Whether the path that's recorded for a listed one may mean another file once the project has
@@ -213,14 +208,12 @@ pub data Confirmed {
 }
 
 // Returns the found inputs of a step whose commands began at `start` and have just ended, and fails
-// if one has changed since. Those in `declared` and `recorded` were read before the commands, and
-// the former have been read again already.
+// if one has changed since. The declared inputs have to have been confirmed already.
 pub fn confirm(
   edit workspace: Workspace,
   step: Step,
   start: Start,
-  declared: [Reading],
-  recorded: [Reading],
+  read_before: ReadBefore,
 ) -> Confirmed {
   // No listed path is left out, unless it's to be ignored.
   claim if succeeds {
@@ -239,7 +232,7 @@ pub fn confirm(
   }
 
   claim if succeeds {
-    every reading in result.readings { is_vouched_for(reading, start, declared, recorded) }
+    every reading in result.readings { is_vouched_for(reading, start, read_before) }
   }
 
   // No absolute path through the project's folder is recorded without the project's place.
@@ -257,13 +250,12 @@ pub fn confirm(
   var index = OutputIndex(workspace.project, workspace.makers)
   root = routes.project_root()
   declared_paths = Set.of(step.inputs)
-  (declared_at, recorded_at) = (by_path(declared), by_path(recorded))
-  read_before = declared + recorded
+  (declared_at, recorded_at) = (by_path(read_before.declared), by_path(read_before.recorded))
   var found = Map<Text, Reading>(), needs_root = false
   paths = read_list(workspace.project, step)
   for at, listed in paths {
     invariant every path, reading in found { reading.checksum.path == path }
-    invariant every _, reading in found { is_vouched_for(reading, start, declared, recorded) }
+    invariant every _, reading in found { is_vouched_for(reading, start, read_before) }
     invariant needs_root
       or every path, reading in found { not (path.starts_with("/") and reading.folders.has(root)) }
 

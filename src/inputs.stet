@@ -17,6 +17,10 @@ pub data Reading {
   is_reusable: Bool,  // Whether any edit after this reading is sure to change its stamps.
 }
 
+// The inputs that were read before a step's commands. The recorded ones are those that its last run
+// found, and only count if this run finds them too.
+pub data ReadBefore { declared: List<Reading>, recorded: List<Reading> }
+
 pub data Changed { path: Text }
 pub data MayBeMapped { path: Text }
 pub data MayBeHalfWritten { path: Text }
@@ -142,7 +146,7 @@ pub fn confirm(before: Reading) {
 
 fn Reading.file_stamp(self) -> Stamp { @stamps.last() else panic("a reading has its file's stamp") }
 
-// A newly found input wasn't read before its step's commands, so the next three can only look back.
+// A newly found input wasn't read before its step's commands, so its checks can only look back.
 
 // Fails if the input, or a link to it, has a change time that may be from after `start`.
 pub fn expect_stamped_before(reading: Reading, start: Start) {
@@ -166,21 +170,26 @@ pub fn expect_no_recent_writer(reading: Reading, start: Start) {
   }
 }
 
+fn has_file(readings: [Reading], stamp: Stamp, sha256: Str) -> Bool {
+  readings.any(other => other.stamps.last() == stamp and other.checksum.sha256 == sha256)
+}
+
 // If the write that last changed it may have been under way at `start`, this sleeps until that has
 // to be over, which can take 21 s, and then fails. Without the sleep, the same write would void the
 // next build too. A file that was `read_before` by another name, with these bytes, is spared.
-pub fn wait_and_fail_if_half_written(reading: Reading, start: Start, read_before: [Reading]) {
+pub fn wait_and_fail_if_half_written(reading: Reading, start: Start, read_before: ReadBefore) {
   claim if succeeds {
     reading.stamps.last() is some(own)
-      and (stamps.write_outlasting(own, start) is none or any other in read_before {
-        other.stamps.last() == own and other.checksum.sha256 == reading.checksum.sha256
-      })
+      and (stamps.write_outlasting(own, start) is none
+        or any other in read_before.declared + read_before.recorded {
+          other.stamps.last() == own and other.checksum.sha256 == reading.checksum.sha256
+        })
   }
 
   own = reading.file_stamp()
   end = stamps.write_outlasting(own, start) else return
   sha256 = reading.checksum.sha256
-  if read_before.any(other => other.stamps.last() == own and other.checksum.sha256 == sha256) {
+  if has_file(read_before.declared, own, sha256) or has_file(read_before.recorded, own, sha256) {
     return
   }
 

@@ -5,17 +5,13 @@ import tasks
 import ./checksums
 import ./folder_watch { FolderWatch }
 import ./found_inputs
-import ./inputs { Reading }
+import ./inputs { ReadBefore, Reading }
 import ./receipt { Made, Receipt }
 import ./routes
 import ./shell
 import ./staging
 import ./wholefile { Step, state_folder }
 import ./workspace { Workspace }
-
-// The inputs that were read before a step's commands. The recorded ones are those that its last run
-// found, and only count if this run finds them too.
-pub data ReadBefore { declared: List<Reading>, recorded: List<Reading> }
 
 pub data NotWritten { output: Text }
 
@@ -129,11 +125,10 @@ fn run_with_deps(
   read_before: ReadBefore,
 ) -> Receipt {
   // The found inputs are confirmed against the step's start, while the watch is still running.
-  claim before found_inputs.confirm(_, listing, start, declared, recorded) {
+  claim before found_inputs.confirm(_, listing, start, given) {
     listing == step
       and staging.wait_for_start returned start
-      and declared == read_before.declared
-      and recorded == read_before.recorded
+      and given == read_before
       and FolderWatch.moved never called
   }
 
@@ -160,7 +155,7 @@ fn run_with_deps(
   start_watching(edit workspace.watch, declared + recorded, likely_folders(root))
   start = staging.wait_for_start(workspace.project, step)
   earned = run_commands(edit workspace, root, step, declared)
-  found = found_inputs.confirm(edit workspace, step, start, declared, recorded)
+  found = found_inputs.confirm(edit workspace, step, start, read_before)
 
   moved = workspace.watch.moved(workspace.project, step)
   expect_unmoved(declared, moved)
