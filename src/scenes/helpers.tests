@@ -1,5 +1,5 @@
 // Shared by the tests in this folder, each of which runs the real main on a simulated machine.
-// It has ways to set up a project, then to look at its files, and then to judge a build.
+// It has ways to reach the files, then to judge a build, and then to set up a project.
 import file_details
 import system
 import server/scenarios { CommandResult, main_host, read_file, run_command, write_file }
@@ -14,65 +14,6 @@ pub fn with_project(scene: fn()) {
     other_programs: fake_shell.run,
     scene,
   )
-}
-
-// A step named s that makes x from this input.
-pub fn step_on(input: Str, command: Str) -> Text { "step s\nin {input}\nout x\nrun {command}\n" }
-
-pub fn one_step(command: Str) -> Text { step_on("a", command) }
-
-// A step named s that makes x, and has deps.
-pub fn finding(command: Str) -> Text { "step s\nout x\ndeps\nrun {command}\n" }
-
-// A step with two outputs, and a step that needs one of them.
-pub const pair_and_last = """
-  step last
-    in  out/size
-    out last
-    run join last
-  step pair
-    in  a b
-    out out/joined out/size
-    run join out/joined
-    run size out/size
-  """
-
-pub fn with_finished_build(scene: fn()) {
-  with_project(() => {
-    write_file("Wholefile", pair_and_last)
-    expect run_command("").exit_code == 0
-    scene()
-  })
-}
-
-// Builds a step s that lists what the file named list has, and makes an empty x.
-pub fn with_found(list: Str, scene: fn()) {
-  with_project(() => {
-    write_file("Wholefile", finding("copy-list list; join x"))
-    write_file("list", list)
-    expect run_command("").exit_code == 0 and is_up_to_date()
-    scene()
-  })
-}
-
-// Leaves what an older release would have after it ran `one_step("join x")`. Its receipt has the
-// output's path and checksum, and then `more_fields`.
-pub fn plant_older_build(more_fields: Str) {
-  sum = `"sha256":"98ea6e4f216f2fb4b69fff9b3a44842c38686ca685f3f55dc48c5d3fb1107be4"`
-  (input, output) = (`{"path":"a",` + sum + "}", `{"path":"x",` + sum + more_fields + "}")
-  files = `"inputs":[` + input + `],"outputs":[` + output + "]"
-  write_file(".whole/receipts/s", `{"commands":["join x"],` + files + "}")
-  for path in ["a", "x"] { write_file(path, "hi\n") }
-}
-
-// Makes deeper folders in d and other, and links that lead into d.
-pub fn plant_links() {
-  for path in ["d/e/a", "other/e/a"] { write_file(path, path) }
-  main_host().run_function(() => {
-    file_details.make_symlink("d/a", "mid")
-    file_details.make_symlink("mid", "outer")
-    file_details.make_symlink("d/e", "current")
-  })
 }
 
 pub fn set_mode(path: Str, mode: Int) {
@@ -135,4 +76,63 @@ pub fn expect_refused(reason: Str) {
   ran = run_command("s")
   expect ran.exit_code == 1 and ran.stderr == "s: failed, because {reason}\n"
   expect (read_file("x"), read_file(".whole/receipts/s")) == before and not has_staged_files()
+}
+
+// A step named s that makes x from this input.
+pub fn step_on(input: Str, command: Str) -> Text { "step s\nin {input}\nout x\nrun {command}\n" }
+
+pub fn one_step(command: Str) -> Text { step_on("a", command) }
+
+// A step named s that makes x, and has deps.
+pub fn finding(command: Str) -> Text { "step s\nout x\ndeps\nrun {command}\n" }
+
+// A step with two outputs, and a step that needs one of them.
+pub const pair_and_last = """
+  step last
+    in  out/size
+    out last
+    run join last
+  step pair
+    in  a b
+    out out/joined out/size
+    run join out/joined
+    run size out/size
+  """
+
+pub fn with_finished_build(scene: fn()) {
+  with_project(() => {
+    write_file("Wholefile", pair_and_last)
+    expect run_command("").exit_code == 0
+    scene()
+  })
+}
+
+// Builds a step s that lists what the file named list has, and makes an empty x.
+pub fn with_found(list: Str, scene: fn()) {
+  with_project(() => {
+    write_file("Wholefile", finding("copy-list list; join x"))
+    write_file("list", list)
+    expect run_command("").exit_code == 0 and is_up_to_date()
+    scene()
+  })
+}
+
+// Leaves what an older release would have after it ran `one_step("join x")`. Its receipt has the
+// output's path and checksum, and then `more_fields`.
+pub fn plant_older_build(more_fields: Str) {
+  sum = `"sha256":"98ea6e4f216f2fb4b69fff9b3a44842c38686ca685f3f55dc48c5d3fb1107be4"`
+  (input, output) = (`{"path":"a",` + sum + "}", `{"path":"x",` + sum + more_fields + "}")
+  files = `"inputs":[` + input + `],"outputs":[` + output + "]"
+  write_file(".whole/receipts/s", `{"commands":["join x"],` + files + "}")
+  for path in ["a", "x"] { write_file(path, "hi\n") }
+}
+
+// Makes deeper folders in d and other, and links that lead into d.
+pub fn plant_links() {
+  for path in ["d/e/a", "other/e/a"] { write_file(path, path) }
+  main_host().run_function(() => {
+    file_details.make_symlink("d/a", "mid")
+    file_details.make_symlink("mid", "outer")
+    file_details.make_symlink("d/e", "current")
+  })
 }
