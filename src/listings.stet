@@ -53,8 +53,9 @@ pub fn list_jobs(occasion: Occasion) -> Text {
 }
 
 // $1 is `trap -- 'CODE' EXIT`. This sets that trap again, with a listing on a new line after CODE.
-const extend_exit_trap =
-  `builtin eval "builtin ${1% EXIT}"$'\'\n{ _whole_jobs 0 last; } 2> /dev/null\' EXIT'`
+const extend_exit_trap = `builtin eval "builtin ${1% EXIT}"$'\'\n{ _whole_jobs 0 `
+  + Occasion.last.name
+  + `; } 2> /dev/null\' EXIT'`
 
 // $1 is what `trap -p EXIT` printed, which has a quote if there's such a trap.
 const define_exit = one_line("""
